@@ -1,0 +1,21 @@
+// What the tests share: a part of the real CP949 table.
+import ./mapping { Mapping }
+
+// The 2,350 syllables of KS X 1001, a row to a line. Their codes begin at 0xB0A1.
+const syllable_rows: [u8] = embed "syllables.txt"
+
+fn write_table() -> Text {
+  var file = ""
+  for row, line in syllable_rows.utf8_lossy().lines() {
+    for column, syllable in line.char_list() {
+      file.add("0x{(0xb0a1 + 256 * row + column).hex(4)} 0x{Int(syllable).hex(4)}\n")
+    }
+  }
+
+  file + "0x8C63 0xB620 # 똠\n"
+}
+
+pub const table_file: Text = write_table()
+pub const cp949: Mapping = mapping.parse(table_file) catch _ { panic("the sample table is valid") }
+
+pub fn in_cp949(text: Str) -> List<u8> { cp949.encode(text) else panic("the sample table has it") }
