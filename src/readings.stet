@@ -1,4 +1,5 @@
 // Finds every way to read a name's bytes that can be undone exactly.
+import ./hangul { Alphabet, Joining }
 import ./mapping { Mapping }
 
 pub table Charset | label: Str {
@@ -21,11 +22,15 @@ fn Charset.encode(self, text: Str, legacy: Mapping) -> List<u8>? {
   }
 }
 
-// What a name may say, and the steps that lead there from its bytes.
-pub data Reading { text: Text, encoding: Charset }
+// What a name may say, and the steps that lead there from its bytes: decode them by `encoding`, and
+// then join any letters that were split.
+pub data Reading { text: Text, encoding: Charset, joining: Joining? = none }
 
 // Reverses the steps, and returns the bytes that a file with this reading would have for a name.
-pub fn Reading.restore(self, legacy: Mapping) -> List<u8>? { @encoding.encode(@text, legacy) }
+pub fn Reading.restore(self, legacy: Mapping) -> List<u8>? {
+  spelled = if @joining is some(joining) { hangul.split(@text, joining) } else { @text }
+  @encoding.encode(spelled, legacy)
+}
 
 // Returns the readings to offer for a name. Where several routes lead to the same text, that's one
 // reading, by the simplest of them.
@@ -44,5 +49,16 @@ pub fn readings_of(name: [u8], legacy: Mapping) -> List<Reading> {
 
 // Tries every route, simplest first. Nothing here has to be reversible.
 fn propose(name: [u8], legacy: Mapping) -> List<Reading> {
-  Charset.all.filter_map(encoding => Reading { text: try encoding.decode(name, legacy), encoding })
+  decoded = Charset.all.filter_map(encoding => {
+    Reading { text: try encoding.decode(name, legacy), encoding }
+  })
+
+  decoded + decoded.flat_map(reading => with_letters_joined(reading))
+}
+
+fn with_letters_joined(reading: Reading) -> List<Reading> {
+  Alphabet.all.filter_map(alphabet => {
+    (text, joining) = try hangul.join(reading.text, alphabet)
+    Reading { ..reading, text, joining }
+  })
 }

@@ -1,3 +1,4 @@
+import unicode
 import ./samples { cp949, in_cp949 }
 
 fn texts(name: [u8]) -> List<Text> { readings_of(name, cp949).map(reading => reading.text) }
@@ -22,4 +23,11 @@ test "a reading that would come back as other bytes isn't offered" {
   legacy = mapping.parse("0xB0A1 0xAC00\n0xFEA1 0xAC00\n0xFEA2 0x0041")
   expect readings_of([0xb0, 0xa1], legacy).size == 1
   expect readings_of([0xfe, each(0xa1, 0xa2)], legacy).is_empty()
+}
+
+test "split letters are joined, in either encoding" {
+  expect texts(unicode.nfd("학생회.hwp")).has("학생회.hwp")
+  expect texts(unicode.nfd("학생회") + "_최종.hwp").has("학생회_최종.hwp")
+  expect texts("ㅎㅏㄱㅅㅐㅇ").has("학생")
+  expect texts(in_cp949("ㅎㅏㄱㅅㅐㅇ")) == ["ㅎㅏㄱㅅㅐㅇ", "학생"]
 }

@@ -12,6 +12,10 @@ fn write_table() -> Text {
     }
   }
 
+  for i in 0..51 {
+    file.add("0x{(0xa4a1 + i).hex(4)} 0x{(Int('ㄱ') + i).hex(4)}\n")
+  }
+
   file + "0x8C63 0xB620 # 똠\n"
 }
 
