@@ -6,6 +6,15 @@ type Code = Int where 0x80 <= it <= 0xff or 0x8000 <= it <= 0xffff
 // If several codes stand for one character, `codes` has the first.
 pub type Mapping { chars: Map<Code, Char> = Map(), codes: Map<Char, Code> = Map() }
 
+// Makes a one-byte character set from the characters of the bytes 0x80 to 0xff.
+pub fn Mapping.of_upper_half(chars: [Char]) -> Mapping {
+  require chars.size == 128
+
+  var mapping = Mapping {}
+  for index, char in chars { mapping.add(0x80 + index, char) }
+  mapping
+}
+
 // Returns none unless every byte belongs to a character.
 pub fn Mapping.decode(self, bytes: [u8]) -> Text? {
   var text = "", at = 0

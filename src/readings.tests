@@ -31,3 +31,54 @@ test "split letters are joined, in either encoding" {
   expect texts("ㅎㅏㄱㅅㅐㅇ").has("학생")
   expect texts(in_cp949("ㅎㅏㄱㅅㅐㅇ")) == ["ㅎㅏㄱㅅㅐㅇ", "학생"]
 }
+
+// Python's codecs made these.
+test "a name that was converted twice is traced back" {
+  (name, encoding, mistake) = each(
+    ("ÇÐ»ýÈ¸", Charset.legacy, Charset.latin_1),
+    ("╟╨╗²╚╕", Charset.legacy, Charset.cp437),
+    ("í\u{95}\u{99}ì\u{83}\u{9d}í\u{9a}\u{8c}", Charset.utf8, Charset.latin_1),
+    ("í•™ìƒ\u{9d}íšŒ", Charset.utf8, Charset.windows_1252),
+    ("φòÖ∞â¥φÜî", Charset.utf8, Charset.cp437),
+  )
+  expect readings_of(name, cp949).has(Reading { text: "학생회", encoding, mistaken_for: mistake })
+}
+
+test "UTF-8 that was mistaken for the old encoding is traced back" {
+  expect readings_of("caf챕", cp949)
+    .has(Reading { text: "café", encoding: :utf8, mistaken_for: :legacy })
+}
+
+test "a name that was split and then converted twice is traced back" {
+  expect texts(Text.from_latin1(unicode.nfd("학생회"))).has("학생회")
+}
+
+table Piece | text: Str {
+  word      | "회의"
+  doubtful  | "책"
+  extended  | "똠"
+  letter    | "a"
+  digit     | "2"
+}
+
+test "however a name was garbled, the original is offered" (
+  pieces: List<Piece>,
+  alphabet: Alphabet?,
+  is_legacy: Bool,
+  mistaken_for: Charset?,
+) {
+  reading = Reading {
+    text: pieces.map(piece => piece.text).join(""),
+    joining: alphabet.map(letters => Joining { alphabet: letters }),
+    encoding: if is_legacy { :legacy } else { :utf8 },
+    mistaken_for,
+  }
+
+  // Some routes lose bytes, and a name that took one can't be traced.
+  name = reading.restore(cp949) else return
+  expect texts(name).has(reading.text)
+}
+
+test "valid UTF-8 always has a reading, and no bytes cause a panic" (name: List<u8>) {
+  expect texts(name).size > 0 or name.utf8() is none
+}
