@@ -1,0 +1,99 @@
+// Scores a reading by itself. Each character that isn't ASCII costs more the less likely it is in a
+// Korean filename, roughly in bits, and so does each conversion that the reading supposes.
+import unicode
+import ./hangul
+import ./readings { Reading }
+import ./vocabulary { Vocabulary }
+
+// An odd character is one that wrong decodings produce far more often than people do.
+table Kind         | cost: Int | is_odd: Bool {
+  in_familiar_word | 3         | false
+  accent_in_word   | 4         | false  // the é of café
+  familiar         | 6         | false  // in some familiar word, but not here
+  ordinary         | 10        | false
+  hanja            | 14        | false
+  rare             | 20        | true
+  unprintable      | 30        | true
+}
+
+const second_conversion_cost = 6
+const standalone_joining_cost = 6
+
+// Hangul seldom comes right after a small Latin letter, as in caf챕.
+const mixed_word_cost = 4
+
+// The 2,350 syllables of KS X 1001, which are enough for nearly all real Korean.
+const syllable_rows: [u8] = embed "syllables.txt"
+const everyday_syllables = Set.of(syllable_rows.utf8_lossy().replace("\n", "").char_list())
+
+const everyday_symbols =
+  Set.of("·…‘’“”–—～「」『』【】〈〉《》（）※★☆♥♡○●◎□■▶→①②③④⑤ⅠⅡⅢⅣ\u{3000}".char_list())
+
+// `score` is 0 at best. A reading looks like text unless half or more of its characters beyond
+// ASCII are odd.
+pub data Rating { score: Int, looks_like_text: Bool }
+
+pub fn rate(reading: Reading, vocabulary: Vocabulary) -> Rating {
+  chars = reading.text.char_list()
+  var cost = cost_of_steps(reading), word_end = 0, beyond_ascii = 0, odd = 0
+  for at, char in chars {
+    word_end = max(word_end, at + vocabulary.longest_word(chars[at..]))
+    if Int(char) < 0x80 { continue }
+
+    kind: Kind = if at < word_end { :in_familiar_word } else { kind_of(chars, at, vocabulary) }
+    cost += kind.cost
+    if hangul.is_syllable(char) and is_small_letter(chars.get(at - 1)) { cost += mixed_word_cost }
+
+    beyond_ascii += 1
+    if kind.is_odd { odd += 1 }
+  }
+
+  Rating { score: -cost, looks_like_text: odd == 0 or 2 * odd < beyond_ascii }
+}
+
+// Conjoining letters are meant to be joined, so that costs nothing.
+fn cost_of_steps(reading: Reading) -> Int {
+  var cost = 0
+  if reading.mistaken_for is not none { cost += second_conversion_cost }
+  if reading.joining?.alphabet == :standalone { cost += standalone_joining_cost }
+  cost
+}
+
+fn kind_of(chars: [Char], at: Int, vocabulary: Vocabulary) -> Kind {
+  char = chars[at]
+  if vocabulary.has_char(char) { return :familiar }
+  if everyday_syllables.has(char) or everyday_symbols.has(char) { return :ordinary }
+  if not unicode.is_printable(char) { return :unprintable }
+
+  before = chars.get(at - 1)
+  after = chars.get(at + 1)
+  is_in_latin_word = is_small_letter(before) or is_small_letter(after)
+  if is_accent(char) {
+    return if is_in_latin_word { :accent_in_word } else { :ordinary }
+  }
+
+  match unicode.script(char) {
+    :hangul => if char is 'ㄱ'..='ㅣ' { :ordinary } else { :rare }
+    :han => :hanja
+    :hiragana | :katakana => :ordinary
+    :latin => if is_in_latin_word { :ordinary } else { :rare }
+    :common | :inherited => :rare
+    // A letter of another script is believable as part of a word in that script.
+    else => if is_same_script(char, before) or is_same_script(char, after) {
+      :ordinary
+    } else {
+      :rare
+    }
+  }
+}
+
+// A Western European accented letter, or the accent that a Mac has split from one.
+fn is_accent(char: Char) -> Bool {
+  char is 'À'..='ÿ' | '\u{300}'..='\u{36f}' and char is not '×' | '÷'
+}
+
+fn is_small_letter(char: Char?) -> Bool { char is some('a'..='z') }
+
+fn is_same_script(char: Char, other: Char?) -> Bool {
+  other is some(neighbor) and unicode.script(neighbor) == unicode.script(char)
+}

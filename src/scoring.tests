@@ -1,0 +1,48 @@
+fn rate_text(text: Str) -> Rating {
+  rate(Reading { text, encoding: :utf8 }, vocabulary.built_in())
+}
+
+test "each kind of character has its cost" {
+  (text, score) = each(
+    ("notes 2.txt", 0),
+    ("회의록", -9),
+    ("의회", -12),
+    ("챕", -10),
+    ("똠", -20),
+    ("會議", -28),
+    ("★ㅋ", -20),
+    ("café", -4),
+    ("cafe\u{301}", -4),
+    ("é", -10),
+    ("caf챕", -14),
+    ("ȸ", -20),
+    ("Łukasz", -10),
+    ("да", -20),
+    ("д", -20),
+    ("\u{1112}\u{116c}", -40),
+    ("\u{9d}", -30),
+  )
+  expect rate_text(text).score == score
+}
+
+test "a reading pays for the conversions that it supposes" {
+  words = vocabulary.built_in()
+  plain = Reading { text: "회의", encoding: :legacy }
+  expect rate(plain, words).score == -6
+  expect rate(Reading { ..plain, mistaken_for: :latin_1 }, words).score == -12
+  expect rate(Reading { ..plain, joining: hangul.Joining { alphabet: :conjoining } }, words).score
+    == -6
+  expect rate(Reading { ..plain, joining: hangul.Joining { alphabet: :standalone } }, words).score
+    == -12
+}
+
+test "a word that the user adds scores as a familiar one" {
+  var words = vocabulary.built_in()
+  words.learn("똠얌꿍")
+  expect rate(Reading { text: "똠얌꿍", encoding: :utf8 }, words).score == -9
+}
+
+test "a reading that's half odd characters doesn't look like text" {
+  expect rate_text(each("", "a.txt", "똠방각하")).looks_like_text
+  expect not rate_text(each("똠.txt", "똠방", "╟╨╗²")).looks_like_text
+}

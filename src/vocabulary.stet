@@ -1,0 +1,52 @@
+// The words that are likely in a student council's filenames.
+import unicode
+
+// `words` files each word under its first character, and `chars` has every character in any word.
+pub type Vocabulary { words: Map<Char, List<List<Char>>> = Map(), chars: Set<Char> = Set() }
+
+const built_in_words: [u8] = embed "words.txt"
+
+pub fn built_in() -> Vocabulary {
+  var vocabulary = Vocabulary {}
+  vocabulary.learn(built_in_words.utf8() else panic("words.txt is UTF-8"))
+  vocabulary
+}
+
+// Adds the words of a file. White space separates them, and # begins a comment.
+pub fn Vocabulary.learn(edit self, file: Str) {
+  // A list that was written on a Mac may have split letters itself.
+  composed = unicode.nfc(file.trim_prefix("\u{feff}"))
+  for line in composed.lines() {
+    for word in unicode.words(line.cut('#').0) {
+      chars = word.char_list()
+      @chars.extend(chars)
+      @words.get_or_insert(chars[0], []).push(chars)
+    }
+  }
+}
+
+pub fn Vocabulary.has_char(self, char: Char) -> Bool { @chars.has(char) }
+
+// Returns how many characters the longest word at the start of `chars` has, or 0 if there's none.
+// Korean filenames often leave out spaces, so a word counts whatever comes after it.
+pub fn Vocabulary.longest_word(self, chars: [Char]) -> Int {
+  words = @words.get(chars.first() else return 0) else return 0
+  var longest = 0
+  for word in words {
+    if chars.first_items(word.size) == word { longest = max(longest, word.size) }
+  }
+
+  longest
+}
+
+test "the longest word is found, even with no space after it" {
+  expect built_in().longest_word("회의록최종".char_list()) == 3
+  expect built_in().longest_word(each("", "회", "가회의").char_list()) == 0
+}
+
+test "a file's words are learned, and its comments aren't" {
+  var vocabulary = Vocabulary {}
+  vocabulary.learn("\u{feff}풍물 {unicode.nfd("한울")}\r\n\n# 주석\n")
+  expect vocabulary.longest_word(each("풍물", "한울").char_list()) == 2
+  expect vocabulary.has_char('물') and not vocabulary.has_char('주')
+}
