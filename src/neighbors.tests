@@ -1,0 +1,33 @@
+const book = Reading { text: "책.hwp", encoding: :legacy }
+
+fn evidence_of(legacy_names: Int, utf8_names: Int) -> Evidence {
+  var evidence = Evidence.new()
+  for _ in 0..legacy_names {
+    evidence.add(Reading { text: "예산.hwp", encoding: :legacy })
+  }
+
+  for _ in 0..utf8_names { evidence.add(Reading { text: "결산.hwp", encoding: :utf8 }) }
+  evidence
+}
+
+test "support grows with the share of neighbors in the same encoding" {
+  (legacy_names, utf8_names, support) =
+    each((0, 0, 0), (0, 5, 0), (1, 0, 3), (9, 9, 3), (999, 0, 6))
+  expect evidence_of(legacy_names, utf8_names).support_for(book) == support
+}
+
+test "a name that was converted twice isn't supported by those that weren't" {
+  expect evidence_of(9, 0).support_for(Reading { ..book, mistaken_for: :latin_1 }) == 0
+}
+
+test "a word that a neighbor has counts in any encoding" {
+  var evidence = Evidence.new()
+  evidence.add(Reading { text: "추천 책 2.txt", encoding: :utf8 })
+  expect evidence.support_for(book) == 3
+}
+
+test "ASCII names are no evidence" {
+  var evidence = Evidence.new()
+  evidence.add(Reading { text: "notes.hwp", encoding: :utf8 })
+  expect evidence.support_for(Reading { text: "å.hwp", encoding: :utf8 }) == 0
+}
