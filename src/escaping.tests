@@ -6,3 +6,12 @@ test "escaped bytes are printable, and can be turned back" (bytes: List<u8>) {
   expect escaped.bytes.all(byte => byte is ' '..='~')
   expect escaped.replace("%", "%25").replace(`\x`, "%").bytes.percent_decode() == bytes
 }
+
+expect escape_text("회의록 (é).hwp") == "회의록 (é).hwp"
+
+expect escape_text("a\n\u{1b}[2J\u{202e}\u{3164}\\/")
+  == `a\u{0a}\u{1b}[2J\u{202e}\u{3164}\u{5c}\u{2f}`
+
+test "escaped text is safe to print" (text: Text) {
+  expect not escape_text(text).char_list().any(char => char.is_unsafe_to_print())
+}

@@ -10,14 +10,8 @@ fn outcome(paths: [List<u8>]) -> Text {
 }
 
 fn describe(entry: Entry) -> Text {
-  offered = entry.study.readings
-  match entry.verdict {
-    :clear(i) => "clear {offered[i].text}"
-    :likely(i) => "likely {offered[i].text}"
-    :doubtful(i) => "doubtful {offered[i].text}"
-    :ambiguous(tied) => "ambiguous {tied.map(i => offered[i].text).join(" ")}"
-    :unreadable => "unreadable"
-  }
+  texts = entry.verdict.best().map(i => entry.study.readings[i].text)
+  "{entry.verdict.confidence()} {texts.join(" ")}"
 }
 
 fn utf8(text: Str) -> List<u8> { copy text.bytes }

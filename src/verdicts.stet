@@ -13,6 +13,23 @@ pub type Support = Int where 0 <= it < clear_lead
 // The numbers are positions in the name's list of readings.
 pub type Verdict = clear(Int) | likely(Int) | doubtful(Int) | ambiguous(List<Int>) | unreadable
 
+pub table Verdict.confidence(self) -> Str {
+  :clear(_)     => "clear"
+  :likely(_)    => "likely"
+  :doubtful(_)  => "doubtful"
+  :ambiguous(_) => "ambiguous"
+  :unreadable   => "unreadable"
+}
+
+// Returns the reading that was picked, or those that tied.
+pub fn Verdict.best(self) -> List<Int> {
+  match self {
+    :clear(reading) | :likely(reading) | :doubtful(reading) => [reading]
+    :ambiguous(tied) => tied
+    :unreadable => []
+  }
+}
+
 // Whether the verdict picks this reading as the name's one meaning.
 pub spec fn picks(verdict: Verdict, reading: Int) -> Bool {
   verdict is :clear(chosen) | :likely(chosen) | :doubtful(chosen) and chosen == reading
