@@ -3,12 +3,25 @@ import cli
 import io
 import system
 import ./archive
+import ./catalog
 import ./escaping { escape_bytes }
+import ./mapping { BadLine, Mapping, NoTwoByteCodes }
+import ./survey { Entry }
+import ./vocabulary { Vocabulary }
+
+// The survey never changes a file.
+claim never uses files except [files.read]
 
 // Works out how each filename in an old Korean archive was encoded, and prints a catalog.
-data Options { archive: cli.File }
+data Options {
+  archive: cli.File,
+  legacy_table: cli.File,  // the old encoding's mapping table, with lines such as 0xB0A1 0xAC00
+  words: List<cli.File>,   // more familiar words, in UTF-8
+}
 
-Options is cli.Cli { archive as "FOLDER" }
+Options is cli.Cli {
+  archive as "FOLDER", legacy_table as "-t --table FILE", words as "-w --words FILE"
+}
 
 table Exit    | code: u8 {
   complete    | 0
@@ -32,14 +45,58 @@ fn report_gaps(gaps: [archive.Gap]) -> u8 {
   if gaps.is_empty() { Exit.complete.code } else { Exit.incomplete.code }
 }
 
-fn main() -> u8 {
-  options = cli.read<Options>("namesurvey") catch e { return cli.report(e) }
-  listing = archive.list(options.archive.path()) catch e { return report(:bad_input, "{e}") }
-  io.with_stdout(
-    add => for item in listing.items { add("{escape_bytes(item.path())}\n") }
-  ) catch e {
+data BadInput { message: Text }
+
+// A Reader can take its file from a pipe, as in `--table <(zcat cp949.gz)`.
+fn read_input(file: cli.File) -> List<u8> { io.reader(file.path()).read_all() }
+
+fn load_table(file: cli.File) -> Mapping {
+  bytes = read_input(file)
+  mapping.parse(bytes) catch e {
+    fail BadInput {
+      message: match e {
+        BadLine(line) => "{file.text()}: line {line.number}: {line.problem.message}"
+        NoTwoByteCodes(_) => "{file.text()}: the table has no two-byte codes"
+      },
+    }
+  }
+}
+
+fn load_vocabulary(files: [cli.File]) -> Vocabulary {
+  var words = vocabulary.built_in()
+  for file in files {
+    bytes = read_input(file)
+    words.learn(bytes.utf8()
+      else fail BadInput { message: "{file.text()}: the words aren't UTF-8" })
+  }
+
+  words
+}
+
+fn print_catalog(entries: [Entry]) {
+  rows = catalog.arrange(entries)
+  io.with_stdout(add => {
+    for row in rows { add(catalog.format_row(row, entries[row.entry])) }
+  })
+}
+
+fn run(options: Options) -> u8 {
+  legacy = load_table(options.legacy_table)
+  words = load_vocabulary(options.words)
+  listing = archive.list(options.archive.path())
+  print_catalog(survey.survey(listing.items, legacy, words)) catch e {
     return report(:output_lost, "the catalog is incomplete: {e}")
   }
 
   report_gaps(listing.gaps)
+}
+
+fn main() -> u8 {
+  options = cli.read<Options>("namesurvey") catch e { return cli.report(e) }
+  run(options) catch e {
+    match e {
+      BadInput(bad) => report(:bad_input, bad.message)
+      io.Error(unread) => report(:bad_input, "{unread}")
+    }
+  }
 }

@@ -2,17 +2,37 @@
 # Runs the built program, $PROGRAM, on a real file system. It starts in an empty folder.
 set -eu
 
+project=$(dirname "$0")/..
+python3 "$project/demo/make_table.py" > cp949.txt
+
+# The README shows this catalog.
+python3 "$project/demo/make_archive.py" demo
+"$PROGRAM" --table cp949.txt demo | diff "$project/test/demo.out" -
+
 mkdir -p club/2004 outside
 touch "club/2004/$(printf '\310\270')" outside/secret
+ln outside/secret club/hard-1
+ln outside/secret club/hard-2
 mkfifo club/pipe
 ln -s ../outside club/link
 ln -s club shortcut
 
 # The top may be a link, but no link inside the archive is followed, and no pipe is opened.
-"$PROGRAM" shortcut > out
+"$PROGRAM" --table cp949.txt shortcut > out
 diff - out <<'END'
-2004
-2004/\xc8\xb8
-link
-pipe
+clear       ascii                   2004/
+clear       legacy                  2004/회
+clear       ascii                   hard-1
+clear       ascii                   hard-2
+clear       ascii                   link
+clear       ascii                   pipe
 END
+
+# The table may come from a pipe.
+cat cp949.txt | "$PROGRAM" --table /dev/stdin club | diff out -
+
+# A catalog that couldn't be written isn't a success.
+code=0
+"$PROGRAM" --table cp949.txt club > /dev/full 2> err || code=$?
+test "$code" = 3
+grep -q 'the catalog is incomplete' err
