@@ -5,6 +5,7 @@ import system
 import ./archive
 import ./catalog
 import ./escaping { escape_bytes }
+import ./json_lines
 import ./mapping { BadLine, Mapping, NoTwoByteCodes }
 import ./survey { Entry }
 import ./vocabulary { Vocabulary }
@@ -17,6 +18,7 @@ data Options {
   archive: cli.File,
   legacy_table: cli.File,  // the old encoding's mapping table, with lines such as 0xB0A1 0xAC00
   words: List<cli.File>,   // more familiar words, in UTF-8
+  json: Bool,              // print a JSON object for each name, with all of its readings
 }
 
 Options is cli.Cli {
@@ -73,10 +75,13 @@ fn load_vocabulary(files: [cli.File]) -> Vocabulary {
   words
 }
 
-fn print_catalog(entries: [Entry]) {
+fn print_catalog(entries: [Entry], as_json: Bool) {
   rows = catalog.arrange(entries)
   io.with_stdout(add => {
-    for row in rows { add(catalog.format_row(row, entries[row.entry])) }
+    for row in rows {
+      entry = entries[row.entry]
+      add(if as_json { json_lines.format_row(row, entry) } else { catalog.format_row(row, entry) })
+    }
   })
 }
 
@@ -84,7 +89,7 @@ fn run(options: Options) -> u8 {
   legacy = load_table(options.legacy_table)
   words = load_vocabulary(options.words)
   listing = archive.list(options.archive.path())
-  print_catalog(survey.survey(listing.items, legacy, words)) catch e {
+  print_catalog(survey.survey(listing.items, legacy, words), options.json) catch e {
     return report(:output_lost, "the catalog is incomplete: {e}")
   }
 

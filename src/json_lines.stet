@@ -1,0 +1,67 @@
+// Writes the catalog for other programs, as one JSON object to a line.
+import json { Json }
+import ./catalog { Row }
+import ./survey { Entry }
+
+data JsonEntry is Json {
+  path: Text,
+  raw_path: Text,
+  kind: Text,
+  confidence: Text,
+  has_twin: Bool,
+  readings: List<JsonReading>,
+}
+
+data JsonReading is Json {
+  text: Text,
+  is_best: Bool,
+  score: Int,
+  support: Int,
+  encoding: Text,
+  mistaken_for: Text?,
+  split_into: Text?,
+  already_whole: List<Int>?,
+}
+
+const plain_in_path = ascii_set_where(c => c is ' '..='~' and c != '%')
+
+pub fn format_row(row: Row, entry: Entry) -> Text {
+  object = JsonEntry {
+    path: row.path,
+    raw_path: entry.item.path().percent_encode(plain_in_path),
+    kind: entry.item.kind.name,
+    confidence: entry.verdict.confidence(),
+    has_twin: row.has_twin,
+    readings: List.filled_by(entry.study.readings.size, i => describe_reading(entry, i)),
+  }
+
+  escape_unsafe_chars(json.encode(object)) + "\n"
+}
+
+fn describe_reading(entry: Entry, position: Int) -> JsonReading {
+  reading = entry.study.readings[position]
+  JsonReading {
+    text: reading.text,
+    is_best: entry.verdict.best().has(position),
+    score: entry.study.ratings[position].score,
+    support: entry.support[position],
+    encoding: reading.encoding.label,
+    mistaken_for: reading.mistaken_for?.label,
+    split_into: reading.joining?.alphabet.name,
+    already_whole: reading.joining?.already_whole,
+  }
+}
+
+// JSON allows some characters in a string that a terminal would act on.
+fn escape_unsafe_chars(encoded: Str) -> Text {
+  var escaped = ""
+  for char in encoded.chars {
+    if char.is_unsafe_to_print() {
+      for unit in "{char}".to_utf16() { escaped.add("\\u{Int(unit).hex(4)}") }
+    } else {
+      escaped.push_char(char)
+    }
+  }
+
+  escaped
+}

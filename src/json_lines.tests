@@ -1,0 +1,33 @@
+import ./archive { Item }
+import ./samples { cp949 }
+import ./vocabulary
+
+const words = vocabulary.built_in()
+
+fn line_for(name: [u8]) -> Text {
+  entries = survey.survey([Item { folder: [], name }], cp949, words)
+  format_row(catalog.arrange(entries)[0], entries[0])
+}
+
+test "a line has every reading, with its steps and its points" {
+  expect line_for("å 1%")
+    == `{"path":"책 1%","raw_path":"%C3%A5 1%25","kind":"file","confidence":"doubtful",`
+      + `"has_twin":false,"readings":[`
+      + `{"text":"å 1%","is_best":false,"score":-10,"support":0,"encoding":"utf-8"},`
+      + `{"text":"책 1%","is_best":true,"score":-6,"support":0,"encoding":"legacy"}]}`
+      + "\n"
+}
+
+test "a joined reading says how to split it again" {
+  expect line_for("ㅎㅚ의").contains(`"split_into":"standalone","already_whole":[1]`)
+}
+
+test "a line is safe to print, and keeps the name exactly" (name: Text) {
+  hostile = name + "\u{9b}\u{202e}\u{10fe80}\n"
+  line = line_for(hostile).trim_suffix("\n")
+  expect not line.char_list().any(char => char.is_unsafe_to_print())
+
+  object = json.decode<JsonEntry>(line)
+  expect object.readings[0].text == hostile
+  expect object.raw_path.percent_decode() == hostile
+}

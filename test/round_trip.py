@@ -1,0 +1,116 @@
+#!/usr/bin/env python3
+"""Surveys a large archive of garbled and hostile names, and checks the JSON catalog against the
+spec's rules. Python's codecs do the garbling and the reversing, so no code of the program's does.
+"""
+
+import collections
+import json
+import os
+import random
+import subprocess
+import sys
+import unicodedata
+import urllib.parse
+
+FOLDERS = int(os.environ.get("FOLDERS", 500))
+FILES_IN_FOLDER = 100
+DEPTH = 300
+
+WORDS = "회의록 예산 축제 사진 최종 명단 김민수 풍물패 한울 책 표 창 똠방각하 會議 café 2009 A ★".split()
+CODECS = {"utf-8": "utf-8", "legacy": "cp949", "latin-1": "latin-1", "cp437": "cp437"}
+ROUTES = [("utf-8", None, False), ("legacy", None, False), ("utf-8", None, True)] + [
+    (encoding, mistake, False)
+    for encoding in ["utf-8", "legacy"]
+    for mistake in ["latin-1", "windows-1252", "cp437"]
+]
+
+
+def misread(data, charset):
+    if charset == "windows-1252":
+        return "".join(bytes([byte]).decode("cp1252", "ignore") or chr(byte) for byte in data)
+    return data.decode(CODECS[charset])
+
+
+def split(syllable, alphabet):
+    letters = unicodedata.normalize("NFD", syllable)
+    if alphabet == "conjoining":
+        return letters
+    names = [unicodedata.name(letter).split()[-1] for letter in letters]
+    return "".join(unicodedata.lookup(f"HANGUL LETTER {name}") for name in names)
+
+
+def garble(text, encoding, mistaken_for=None, split_into=None, already_whole=(), **_):
+    if split_into:
+        text = "".join(
+            split(char, split_into) if "가" <= char <= "힣" and at not in already_whole else char
+            for at, char in enumerate(text)
+        )
+    data = text.encode(CODECS[encoding])
+    return misread(data, mistaken_for).encode() if mistaken_for else data
+
+
+def make_archive(rng):
+    """Returns each path, with the name that it was meant to have, or None if it's just bytes."""
+    meant = {}
+
+    def add(path, text):
+        meant[path] = text
+        open(b"club/" + path, "w").close()
+
+    for number in range(FOLDERS):
+        encoding, mistake, is_split = rng.choice(ROUTES)
+        route = (encoding, mistake, "conjoining" if is_split else None)
+        folder = garble(f"학생회 {number}", *route)
+        os.makedirs(b"club/" + folder)
+        meant[folder] = f"학생회 {number}"
+        for _ in range(FILES_IN_FOLDER):
+            text = rng.choice(["", " ", "_"]).join(rng.sample(WORDS, rng.randint(1, 3))) + ".hwp"
+            if encoding == "utf-8" or "é" not in text:
+                add(folder + b"/" + garble(text, *route), text)
+
+    usable = [byte for byte in range(1, 256) if byte != ord("/")]
+    for _ in range(2000):
+        add(b"x" + bytes(rng.choices(usable, k=rng.choice([1, 2, 4, 254]))), None)
+
+    # This path ends up far longer than PATH_MAX.
+    handle, path = os.open("club", os.O_RDONLY), []
+    for _ in range(DEPTH):
+        path.append(garble("인수인계" * 5, "legacy"))
+        os.mkdir(path[-1], dir_fd=handle)
+        below = os.open(path[-1], os.O_RDONLY, dir_fd=handle)
+        os.close(handle)
+        handle = below
+        meant[b"/".join(path)] = "인수인계" * 5
+    return meant
+
+
+def check(entry, name, text):
+    readings = entry["readings"]
+    assert all(garble(**reading) == name for reading in readings)
+    assert (entry["confidence"] == "unreadable") == (not readings)
+
+    top = max((reading["score"] + reading["support"] for reading in readings), default=None)
+    best = [reading for reading in readings if reading["is_best"]]
+    assert best == [reading for reading in readings if reading["score"] + reading["support"] == top]
+    assert (entry["confidence"] == "ambiguous") == (len(best) > 1)
+    assert text is None or [reading["text"] for reading in best] == [text]
+
+
+project = os.path.join(os.path.dirname(__file__), "..")
+with open("cp949.txt", "w") as table:
+    subprocess.run([sys.executable, f"{project}/demo/make_table.py"], stdout=table, check=True)
+
+meant = make_archive(random.Random(949))
+output = subprocess.check_output([os.environ["PROGRAM"], "--table", "cp949.txt", "--json", "club"])
+entries = [json.loads(line) for line in output.splitlines()]
+paths = [urllib.parse.unquote_to_bytes(entry["raw_path"]) for entry in entries]
+assert sorted(paths) == sorted(meant), "every file has exactly one entry"
+
+for path, entry in zip(paths, entries):
+    try:
+        check(entry, path.split(b"/")[-1], meant[path])
+    except AssertionError:
+        print(f"meant {meant[path]!r}, but got {entry}")
+        raise
+
+print(collections.Counter(entry["confidence"] for entry in entries))
