@@ -27,7 +27,7 @@ const syllable_rows: [u8] = embed "syllables.txt"
 const everyday_syllables = Set.of(syllable_rows.utf8_lossy().replace("\n", "").char_list())
 
 const everyday_symbols =
-  Set.of("·…‘’“”–—～「」『』【】〈〉《》（）※★☆♥♡○●◎□■▶→①②③④⑤ⅠⅡⅢⅣ\u{3000}".char_list())
+  Set.of("°±²³µ×·…‘’“”–—～「」『』【】〈〉《》（）※★☆♥♡○●◎□■▶→①②③④⑤ⅠⅡⅢⅣ\u{3000}".char_list())
 
 // `score` is 0 at best. A reading looks like text unless half or more of its characters beyond
 // ASCII are odd.
@@ -76,7 +76,7 @@ fn kind_of(chars: [Char], at: Int, vocabulary: Vocabulary) -> Kind {
     :hangul => if char is 'ㄱ'..='ㅣ' { :ordinary } else { :rare }
     :han => :hanja
     :hiragana | :katakana => :ordinary
-    :latin => if is_in_latin_word { :ordinary } else { :rare }
+    :latin => if is_ascii_letter(before) or is_ascii_letter(after) { :ordinary } else { :rare }
     :common | :inherited => :rare
     // A letter of another script is believable as part of a word in that script.
     else => if is_same_script(char, before) or is_same_script(char, after) {
@@ -93,6 +93,8 @@ fn is_accent(char: Char) -> Bool {
 }
 
 fn is_small_letter(char: Char?) -> Bool { char is some('a'..='z') }
+
+fn is_ascii_letter(char: Char?) -> Bool { char is some('a'..='z' | 'A'..='Z') }
 
 fn is_same_script(char: Char, other: Char?) -> Bool {
   other is some(neighbor) and unicode.script(neighbor) == unicode.script(char)

@@ -50,6 +50,12 @@ test "only clear names in the same folder are evidence" {
   expect outcome([utf8("é"), in_cp949("책")]) == "ambiguous é 챕"
 }
 
+test "a foreign name that's also valid in the old encoding is left for its siblings to settle" {
+  name = each("Dương", "Cũ", "µs")
+  siblings = List.filled_by(9, i => utf8("결산 {i}"))
+  expect outcome([utf8(name)] + siblings).split(' ').list()[1..] == [name]
+}
+
 test "a thousand siblings don't overrule a clear reading" {
   crowd = List.filled_by(1000, i => in_cp949("예산 챕 {i}"))
   expect outcome([utf8("café")] + crowd) == "clear café"
