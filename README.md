@@ -1,4 +1,83 @@
 # namesurvey
 
-Works out how each filename in an old Korean archive was encoded, and prints a readable catalog.
-SPEC.md says what it's for.
+Works out how each filename in an old Korean archive was encoded, and prints a readable catalog
+with a confidence for each name. It reads names as raw bytes, and renames nothing.
+
+    stet build -o tmp/namesurvey
+    python3 demo/make_table.py > tmp/cp949.txt
+    python3 demo/make_archive.py tmp/club
+    tmp/namesurvey --table tmp/cp949.txt tmp/club
+
+```
+clear       legacy                  2004 학생회/
+clear       legacy                  2004 학생회/예산안.xls
+likely      legacy                  2004 학생회/책.hwp
+  or        utf-8                   å.hwp
+  bytes                             $'2004 \xc7\xd0\xbb\xfd\xc8\xb8/\xc3\xa5.hwp'
+clear       legacy                  2004 학생회/회의록.hwp
+clear       legacy as latin-1       2011 축제/
+clear       utf-8 as latin-1        2011 축제/공연 순서.txt
+clear       legacy as cp437         2011 축제/포스터.jpg
+clear       utf-8                   2019 선거/
+clear       utf-8                   2019 선거/café.jpg
+clear       utf-8, split            2019 선거/공약.pdf
+  bytes                             $'2019 \xec\x84\xa0\xea\xb1\xb0/\xe1\x84\x80\xe1\x85\xa9\xe1\x86\xbc\xe1\x84\x8b\xe1\x85\xa3\xe1\x86\xa8.pdf'
+clear       utf-8                   2019 선거/공약.pdf
+  bytes                             $'2019 \xec\x84\xa0\xea\xb1\xb0/\xea\xb3\xb5\xec\x95\xbd.pdf'
+clear       ascii                   misc/
+unreadable  ?                       misc/\xb8\xed\xb4
+  bytes                             $'misc/\xb8\xed\xb4'
+ambiguous   ?                       misc/{é.txt|챕.txt}
+  tied      utf-8                   é.txt
+  tied      legacy                  챕.txt
+  bytes                             $'misc/\xc3\xa9.txt'
+```
+
+A name that isn't clear is followed by its other readings. If it isn't clear, or its path reads the
+same as another's, `bytes` gives its path below the archive's top, ready to paste into bash.
+
+| Option | |
+|-|-|
+| `-t`, `--table FILE` | The old encoding, which the catalog calls `legacy`. Lines look like `0xB0A1 0xAC00 # comment`, as in the Unicode Consortium's CP949.TXT. Required. |
+| `-w`, `--words FILE` | More familiar words, such as your clubs and members, in UTF-8 with white space between them. May be repeated. src/words.txt has those that are built in. |
+| `--json` | Prints a JSON object to a line, with the percent-encoded `raw_path` and every reading's steps, `score` and `support`. |
+
+It exits with 0 for a whole catalog, 1 if part of the archive couldn't be listed, 2 for bad input
+and 3 if output was lost. It keeps the catalog in memory: 780,000 names took 5 s and 750 MB.
+
+## How it decides
+
+It tries each name as UTF-8 and as the old encoding. It tries both again as text that was mistaken
+for Latin-1, Windows-1252, CP437 or the old encoding and then saved as UTF-8, which the catalog
+writes as `legacy as latin-1`. In each result, it tries joining `split` letters into syllables.
+
+A reading loses points for each character beyond ASCII: 3 in a familiar word, 10 for an everyday
+syllable, 20 for a rare one, and so on (src/scoring.stet). The clear names in the same folder then
+add up to 6 points of support for their encoding, and 3 for a word in common.
+
+| Confidence | |
+|-|-|
+| `clear` | It looks like text, and by itself it leads any other reading by 10 points. |
+| `likely` | It looks like text, the neighbors favor it, and with them it leads by 3. |
+| `doubtful` | It has the most points, but is neither of those. |
+| `ambiguous` | The best readings tie, even with the neighbors. All are shown, as `{a\|b}`. |
+| `unreadable` | No reading gives back the bytes, as when a name was cut inside a character. |
+
+The scores favor Korean, so a very short foreign name, such as `ı`, may be taken for Hangul.
+
+## What's proved, and what isn't
+
+**Proved,** for every run that doesn't panic:
+- The survey has one entry for each name that was listed, and the catalog has one row for each entry.
+- A name's scores don't depend on any other file, and a reading that's clear by those scores is the
+  one that's picked. Neighbors never get a reading picked that's 10 points behind another.
+- If several readings share the most points, the verdict is ambiguous and lists just those.
+- The program makes no call that changes a file.
+
+**Checked on every name:** a reading is reversed and compared with the name's bytes before it's
+offered. It's proved that no reading skips this. That the reversal itself is right is tested,
+against Python's codecs on about 40,000 garbled and random names.
+
+**Only tested:** listing the archive and reporting its gaps, reading the table, finding the true
+reading, the scores and the neighbors' support, and printing the rows, which includes escaping
+characters that a terminal would act on.

@@ -68,8 +68,8 @@ fn load_vocabulary(files: [cli.File]) -> Vocabulary {
   var words = vocabulary.built_in()
   for file in files {
     bytes = read_input(file)
-    words.learn(bytes.utf8()
-      else fail BadInput { message: "{file.text()}: the words aren't UTF-8" })
+    text = bytes.utf8() else fail BadInput { message: "{file.text()}: the words aren't UTF-8" }
+    words.learn(text)
   }
 
   words
