@@ -1,5 +1,6 @@
 // These tests run the real main on a simulated machine.
 import file_details
+import unicode
 import server/scenarios { CommandResult, main_host, run_command, start_command, write_file }
 import ./samples { in_cp949, table_file }
 
@@ -25,6 +26,103 @@ test "names are read from their raw bytes, with help from their siblings" with s
       `  bytes                             $'\xc7\xd0\xbb\xfd\xc8\xb8/\xc3\xa5.hwp'`,
     ]
   })
+}
+
+// Just the syllables that the cases below need.
+const small_table = """
+  0xB0F8 0xACF5
+  0xB7CF 0xB85D
+  0xBBEA 0xC0B0
+  0xBBFD 0xC0DD
+  0xBCAD 0xC11C
+  0xBCF8 0xC21C
+  0xBDBA 0xC2A4
+  0xBEC8 0xC548
+  0xBFAC 0xC5F0
+  0xBFB9 0xC608
+  0xC0C7 0xC758
+  0xC3A5 0xCC45
+  0xC5CD 0xD130
+  0xC6F7 0xD3EC
+  0xC7D0 0xD559
+  0xC8B8 0xD68C
+  """
+
+fn on_mac(path: Str) -> List<u8> { unicode.nfd(path).into_bytes() }
+
+fn expect_catalog(paths: [List<u8>], lines: [Str]) {
+  with_archive(paths, () => {
+    write_file("small", small_table)
+    expect run_command("--table small club") == CommandResult { stdout: lines.join("\n") + "\n" }
+  })
+}
+
+test "a garbled name is traced back after a Mac has split its accents" with scenarios {
+  expect_catalog([on_mac("È¸ÀÇ·Ï.hwp")], ["clear       legacy as latin-1, mac  회의록.hwp"])
+}
+
+test "a garbled folder from a Mac is traced back too" with scenarios {
+  expect_catalog(
+    [on_mac("ÇÐ»ýÈ¸/¿¹»ê¾È.xls")],
+    [
+      "clear       legacy as latin-1, mac  학생회/",
+      "clear       legacy as latin-1, mac  학생회/예산안.xls",
+    ],
+  )
+}
+
+test "a name from a Mac may have been mistaken for Windows-1252 or CP437" with scenarios {
+  expect_catalog(
+    [on_mac("ê³µì—° ìˆœì„œ.txt"), on_mac("φòÖ∞â¥φÜî.hwp")],
+    [
+      "clear       utf-8 as windows-1252, mac  공연 순서.txt",
+      "clear       utf-8 as cp437, mac     학생회.hwp",
+    ],
+  )
+}
+
+test "a name may have been on a Mac both before and after it was garbled" with scenarios {
+  expect_catalog(
+    [on_mac("á„’á…¡á†¨á„‰á…¢á†¼á„’á…¬.hwp")],
+    ["clear       utf-8 as windows-1252, split, mac  학생회.hwp"],
+  )
+}
+
+test "a garbled name and its copy from a Mac stay two entries" with scenarios {
+  expect_catalog(
+    [on_mac("È¸ÀÇ·Ï.hwp"), concat(["È¸ÀÇ·Ï.hwp"])],
+    [
+      `clear       legacy as latin-1, mac  회의록.hwp`,
+      `  bytes                             $'E\xcc\x80\xc2\xb8A\xcc\x80C\xcc\xa7\xc2\xb7I\xcc\x88.hwp'`,
+      `clear       legacy as latin-1       회의록.hwp`,
+      `  bytes                             $'\xc3\x88\xc2\xb8\xc3\x80\xc3\x87\xc2\xb7\xc3\x8f.hwp'`,
+    ],
+  )
+}
+
+test "garbled siblings from a Mac settle a doubtful one" with scenarios {
+  expect_catalog(
+    [on_mac("Ã¥.hwp"), on_mac("¿¹»ê¾È.xls"), on_mac("È¸ÀÇ·Ï.hwp")],
+    [
+      "clear       legacy as latin-1, mac  예산안.xls",
+      "likely      legacy as latin-1, mac  책.hwp",
+      "  or        utf-8                   A\u{303}¥.hwp",
+      "  or        utf-8 as latin-1, mac   å.hwp",
+      `  bytes                             $'A\xcc\x83\xc2\xa5.hwp'`,
+      "clear       legacy as latin-1, mac  회의록.hwp",
+    ],
+  )
+}
+
+test "a Mac's names that were never garbled stay clear as UTF-8" with scenarios {
+  expect_catalog(
+    [on_mac("café.jpg"), on_mac("공연.jpg"), on_mac("È¸ÀÇ·Ï.hwp")],
+    [
+      "clear       utf-8                   cafe\u{301}.jpg",
+      "clear       utf-8, split            공연.jpg",
+      "clear       legacy as latin-1, mac  회의록.hwp",
+    ],
+  )
 }
 
 test "the user's words can settle a name" with scenarios {
