@@ -4,6 +4,8 @@ import ./mapping { Mapping }
 // The 2,350 syllables of KS X 1001, a row to a line. Their codes begin at 0xB0A1.
 const syllable_rows: [u8] = embed "syllables.txt"
 
+pub fn syllables() -> List<Char> { syllable_rows.utf8_lossy().replace("\n", "").char_list() }
+
 fn write_table() -> Text {
   var file = ""
   for row, line in syllable_rows.utf8_lossy().lines() {

@@ -1,5 +1,8 @@
 import unicode
 import ./archive { item_at }
+import ./code_pages
+import ./hangul { Alphabet, Joining }
+import ./readings { Charset }
 import ./samples { cp949, in_cp949 }
 
 const words = vocabulary.built_in()
@@ -85,5 +88,58 @@ test "the order of the files doesn't matter, and a clear name reads as it does a
   for entry in entries {
     alone = outcome([entry.item.name])
     if alone.starts_with("clear") or entry.verdict is :clear(_) { expect describe(entry) == alone }
+  }
+}
+
+// All that's known of a name's readings that were mistaken for a Western character set.
+fn western_readings(name: Str) -> List<(Text, Joining?, Charset, Charset?, Rating)> {
+  study = study_alone(name, cp949, words)
+  known = List.filled_by(study.readings.size, i => {
+    reading = study.readings[i]
+    (reading.text, reading.joining, reading.encoding, reading.mistaken_for, study.ratings[i])
+  })
+
+  known.filter(((_, _, _, mistake, _)) => mistake is some(:latin_1 | :windows_1252 | :cp437))
+}
+
+const western_pages = [code_pages.latin_1, code_pages.windows_1252, code_pages.cp437]
+
+// This doesn't garble by Reading.restore, which only knows the steps that the program undoes.
+fn expect_mac_hides_nothing(meant: Str, encoded: [u8]) {
+  for page in western_pages {
+    garbled = page.decode(encoded) else panic("every byte has a character")
+    from_mac = unicode.nfd(garbled)
+    expect readings_of(from_mac, cp949).any(reading => reading.text == meant)
+    expect western_readings(from_mac) == western_readings(garbled)
+  }
+}
+
+table Piece    | text: Str {
+  word         | "회의"
+  doubtful     | "책"
+  extended     | "똠"
+  accent       | "é"
+  split_accent | "e\u{301}"
+  letter       | "a"
+  space        | " "
+}
+
+test "a garbled name keeps its true reading on a Mac, and its others, with their scores" (
+  pieces: List<Piece>,
+  alphabet: Alphabet?,
+) {
+  meant = pieces.map(piece => piece.text).join("")
+  joining = alphabet.map(letters => Joining { alphabet: letters })
+  spelled = if joining is some(letters) { hangul.split(meant, letters) } else { meant }
+  expect_mac_hides_nothing(meant, spelled)
+
+  // The old encoding lacks accents and conjoining letters.
+  if cp949.encode(spelled) is some(encoded) { expect_mac_hides_nothing(meant, encoded) }
+}
+
+test "a Mac hides no garbled syllable, whichever accented letters it became" {
+  for syllable in samples.syllables() {
+    expect_mac_hides_nothing("{syllable}", "{syllable}")
+    expect_mac_hides_nothing("{syllable}", in_cp949("{syllable}"))
   }
 }

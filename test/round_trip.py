@@ -18,10 +18,18 @@ DEPTH = 300
 
 WORDS = "회의록 예산 축제 사진 최종 명단 김민수 풍물패 한울 책 표 창 똠방각하 會議 café 2009 A ★".split()
 CODECS = {"utf-8": "utf-8", "legacy": "cp949", "latin-1": "latin-1", "cp437": "cp437"}
-ROUTES = [("utf-8", None, False), ("legacy", None, False), ("utf-8", None, True)] + [
-    (encoding, mistake, False)
-    for encoding in ["utf-8", "legacy"]
+
+# A name may visit a Mac before it's converted twice, or after, or both.
+SOURCES = [
+    {"encoding": "utf-8"},
+    {"encoding": "legacy"},
+    {"encoding": "utf-8", "split_into": "conjoining"},
+]
+ROUTES = SOURCES + [
+    {**source, "mistaken_for": mistake, "accents_split": accents_split}
+    for source in SOURCES
     for mistake in ["latin-1", "windows-1252", "cp437"]
+    for accents_split in [False, True]
 ]
 
 
@@ -39,14 +47,18 @@ def split(syllable, alphabet):
     return "".join(unicodedata.lookup(f"HANGUL LETTER {name}") for name in names)
 
 
-def garble(text, encoding, mistaken_for=None, split_into=None, already_whole=(), **_):
+def garble(
+    text, encoding, mistaken_for=None, split_into=None, already_whole=(), accents_split=False, **_
+):
     if split_into:
         text = "".join(
             split(char, split_into) if "가" <= char <= "힣" and at not in already_whole else char
             for at, char in enumerate(text)
         )
     data = text.encode(CODECS[encoding])
-    return misread(data, mistaken_for).encode() if mistaken_for else data
+    if mistaken_for:
+        data = misread(data, mistaken_for).encode()
+    return unicodedata.normalize("NFD", data.decode()).encode() if accents_split else data
 
 
 def make_archive(rng):
@@ -58,19 +70,23 @@ def make_archive(rng):
         open(b"club/" + path, "w").close()
 
     for number in range(FOLDERS):
-        encoding, mistake, is_split = rng.choice(ROUTES)
-        route = (encoding, mistake, "conjoining" if is_split else None)
-        folder = garble(f"학생회 {number}", *route)
+        route = rng.choice(ROUTES)
+        folder = garble(f"학생회 {number}", **route)
         os.makedirs(b"club/" + folder)
         meant[folder] = f"학생회 {number}"
         for _ in range(FILES_IN_FOLDER):
             text = rng.choice(["", " ", "_"]).join(rng.sample(WORDS, rng.randint(1, 3))) + ".hwp"
-            if encoding == "utf-8" or "é" not in text:
-                add(folder + b"/" + garble(text, *route), text)
+            if route["encoding"] == "utf-8" or "é" not in text:
+                add(folder + b"/" + garble(text, **route), text)
 
     usable = [byte for byte in range(1, 256) if byte != ord("/")]
     for _ in range(2000):
         add(b"x" + bytes(rng.choices(usable, k=rng.choice([1, 2, 4, 254]))), None)
+
+    # Accents that are whole, split, doubled or stray, and signs that only normalize to such letters.
+    pieces = "È E\u0300 E\u0340 Å A\u030a \u212b \u212a Ω \u2126 C\u0327 \u0301 ¸ °".split()
+    for _ in range(2000):
+        add("".join(["y", *rng.choices(pieces, k=rng.choice([2, 4]))]).encode(), None)
 
     # This path ends up far longer than PATH_MAX.
     handle, path = os.open("club", os.O_RDONLY), []
