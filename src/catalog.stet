@@ -94,5 +94,6 @@ fn route_of(reading: Reading) -> Text {
   var route: Text = reading.encoding.label
   if reading.mistaken_for is some(mistake) { route.add(" as {mistake.label}") }
   if reading.joining is not none { route.add(", split") }
+  if reading.accents_split { route.add(", mac") }
   route
 }

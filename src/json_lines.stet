@@ -21,6 +21,7 @@ data JsonReading is Json {
   mistaken_for: Text?,
   split_into: Text?,
   already_whole: List<Int>?,
+  accents_split: Bool?,
 }
 
 const plain_in_path = ascii_set_where(c => c is ' '..='~' and c != '%')
@@ -49,6 +50,7 @@ fn describe_reading(entry: Entry, position: Int) -> JsonReading {
     mistaken_for: reading.mistaken_for?.label,
     split_into: reading.joining?.alphabet.name,
     already_whole: reading.joining?.already_whole,
+    accents_split: if reading.accents_split { true } else { none },
   }
 }
 

@@ -22,6 +22,17 @@ test "a joined reading says how to split it again" {
   expect line_for("ㅎㅚ의").contains(`"split_into":"standalone","already_whole":[1]`)
 }
 
+test "only a reading from before a Mac says that its accents were split" {
+  expect line_for("A\u{303}¥").ends_with(
+    `"score":-30,"support":0,"encoding":"utf-8"},`
+      + `{"text":"å","is_best":false,"score":-16,"support":0,"encoding":"utf-8",`
+      + `"mistaken_for":"latin-1","accents_split":true},`
+      + `{"text":"책","is_best":true,"score":-12,"support":0,"encoding":"legacy",`
+      + `"mistaken_for":"latin-1","accents_split":true}]}`
+      + "\n"
+  )
+}
+
 test "a line is safe to print, and keeps the name exactly" (name: Text) {
   hostile = name + "\u{9b}\u{202e}\u{10fe80}\n"
   line = line_for(hostile).trim_suffix("\n")

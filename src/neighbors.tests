@@ -20,6 +20,13 @@ test "a name that was converted twice isn't supported by those that weren't" {
   expect evidence_of(9, 0).support_for(Reading { ..book, mistaken_for: :latin_1 }) == 0
 }
 
+test "a garbled name gives and gets the same support whether or not it has been on a Mac" {
+  garbled = Reading { ..book, mistaken_for: :latin_1 }
+  var evidence = Evidence.new()
+  evidence.add(Reading { ..garbled, text: "예산.hwp", accents_split: each(false, true) })
+  expect evidence.support_for(Reading { ..garbled, accents_split: each(false, true) }) == 3
+}
+
 test "a word that a neighbor has counts in any encoding" {
   var evidence = Evidence.new()
   evidence.add(Reading { text: "추천 책 2.txt", encoding: :utf8 })

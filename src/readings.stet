@@ -1,4 +1,5 @@
 // Finds every way to read a name's bytes that can be undone exactly.
+import unicode
 import ./code_pages
 import ./hangul { Alphabet, Joining }
 import ./mapping { Mapping }
@@ -13,6 +14,10 @@ pub table Charset | label: Str {
 
 // The character sets that Korean can be written in.
 const encodings: List<Charset> = [:utf8, :legacy]
+
+// Those that it gets mistaken for, simplest first. The Western ones turn it into accented letters.
+const western_charsets: List<Charset> = [:latin_1, :windows_1252, :cp437]
+const mistakes: List<Charset> = [Charset.legacy] + western_charsets
 
 // `legacy` is the user's table for the old encoding.
 fn Charset.decode(self, bytes: [u8], legacy: Mapping) -> Text? {
@@ -41,6 +46,7 @@ pub data Reading {
   joining: Joining? = none,       // Its syllables may have been split into letters.
   encoding: Charset,              // Then it was encoded.
   mistaken_for: Charset? = none,  // Later it may have been decoded wrongly, and saved as UTF-8.
+  accents_split: Bool = false,    // After that, a Mac may have split all of its accented letters.
 }
 
 // Reverses the steps of the reading, and returns the bytes that it started from.
@@ -48,7 +54,8 @@ pub fn Reading.restore(self, legacy: Mapping) -> List<u8>? {
   spelled = if @joining is some(joining) { hangul.split(@text, joining) } else { @text }
   encoded = try @encoding.encode(spelled, legacy)
   mistake = @mistaken_for else return encoded
-  (try mistake.decode(encoded, legacy)).into_bytes()
+  garbled = try mistake.decode(encoded, legacy)
+  (if @accents_split { unicode.nfd(garbled) } else { garbled }).into_bytes()
 }
 
 // Returns the readings to offer for a name. Where several routes lead to the same text, that's one
@@ -68,22 +75,37 @@ pub fn readings_of(name: [u8], legacy: Mapping) -> List<Reading> {
 
 // Tries every route, simplest first. Nothing here has to be reversible.
 fn propose(name: [u8], legacy: Mapping) -> List<Reading> {
-  var decoded = decodings(name, none, legacy)
-  if name.utf8() is some(garbled) {
-    for mistake in Charset.all {
-      if mistake is not :utf8 and mistake.encode(garbled, legacy) is some(bytes) {
-        decoded.append(decodings(bytes, mistake, legacy))
-      }
-    }
-  }
+  direct = decodings(name, none, legacy)
+  garbled = name.utf8() else return and_joined(direct)
+  and_joined(direct + second_decodings(garbled, mistakes, legacy)) + before_mac(garbled, legacy)
+}
 
-  decoded + decoded.flat_map(reading => with_letters_joined(reading))
+// The readings that a garbled name had before a Mac split its accents.
+fn before_mac(name: Str, legacy: Mapping) -> List<Reading> {
+  // Most names have no split accent, and needn't be normalized.
+  if not name.chars.any(char => char is '\u{300}'..='\u{36f}') { return [] }
+
+  decoded = second_decodings(unicode.nfc(name), western_charsets, legacy)
+  and_joined(decoded).map(reading => Reading { ..reading, accents_split: true })
+}
+
+// Decodes text that may have been mistaken for one of `charsets`.
+fn second_decodings(garbled: Str, charsets: [Charset], legacy: Mapping) -> List<Reading> {
+  charsets.flat_map(mistake => {
+    bytes = mistake.encode(garbled, legacy) else return []
+    decodings(bytes, mistake, legacy)
+  })
 }
 
 fn decodings(bytes: [u8], mistaken_for: Charset?, legacy: Mapping) -> List<Reading> {
   encodings.filter_map(encoding => {
     Reading { text: try encoding.decode(bytes, legacy), encoding, mistaken_for }
   })
+}
+
+// Returns these readings, followed by those that come of joining their letters.
+fn and_joined(take decoded: List<Reading>) -> List<Reading> {
+  decoded + decoded.flat_map(reading => with_letters_joined(reading))
 }
 
 fn with_letters_joined(reading: Reading) -> List<Reading> {

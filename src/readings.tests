@@ -53,6 +53,21 @@ test "a name that was split and then converted twice is traced back" {
   expect texts(Text.from_latin1(unicode.nfd("학생회"))).has("학생회")
 }
 
+test "readings from before a Mac follow all the others, even the joined ones" {
+  // In this table, the name's own bytes are two letters that can be joined.
+  legacy = mapping.parse("0xC0B0 0xC721\n0xCC80 0x1100\n0xC2B0 0x1161")
+  expect readings_of("A\u{300}°", legacy).map(reading => (reading.text, reading.accents_split))
+    == [("A\u{300}°", false), ("A\u{1100}\u{1161}", false), ("A가", false), ("육", true)]
+}
+
+test "a name isn't traced back through a Mac unless a Mac would have written just those bytes" {
+  expect texts("E\u{300}¸A\u{300}C\u{327}").has("회의")
+
+  // One has an accent that's still whole, and the other an accent that only normalizes to U+0300.
+  name = each("È¸A\u{300}C\u{327}", "E\u{340}¸A\u{300}C\u{327}")
+  expect not texts(name).has("회의")
+}
+
 table Piece | text: Str {
   word      | "회의"
   doubtful  | "책"
