@@ -1,21 +1,22 @@
 # Notes
 
 ## Open questions
-- **May neighbors break a tie?** The spec has neighbors settle doubtful cases, and has ties stay
-  ambiguous. Here a tie is judged last: neighbors may separate two readings that score the same
-  alone, and readings that are still level after that are ambiguous.
-- **Which two conversions?** The spec doesn't say what "converted twice" went through. Here it's
-  UTF-8 or the old encoding, mistaken for another character set, and then saved as UTF-8.
-- **What is a confidence?** Here it's a word and not a percentage, since nothing calibrates one.
+- **Should split accents score worse as UTF-8?** A garbled name from a Mac is scored as it was before
+  the Mac, and its plain UTF-8 reading as any accented word is. So a short one that came out as
+  nothing but Latin letters, such as `ÄçÀè` for 쾅잭, can still be clear as gibberish, with its true
+  reading only in the JSON. Mending that would change the scores of names such as a Mac's `café`.
 
 ## Rules that must always hold
-1. Every reading that I'm offered turns back into my file's exact bytes when its steps are reversed.
+1. Every reading that I'm offered turns back into my file's exact bytes when its steps are reversed,
+   split accents included.
 2. A name that is clear by itself reads the same whatever files are beside it.
 3. When the best readings tie, I'm told that the name is ambiguous, and none is picked for me.
 4. Every file has its own entry, even if its name reads the same as another's, or can't be read.
 5. The survey never changes my archive.
 6. If part of the archive couldn't be listed, I'm told, and the run doesn't count as a success.
 7. No name can forge a line of the catalog or send commands to my terminal.
+8. A garbled name whose accents a Mac has split is still offered its true reading, within the limits
+   that README.md gives.
 
 ## Other rules
 - Folders, links, pipes and hidden files are all cataloged, and each name of a hard-linked file is.
@@ -24,6 +25,8 @@
 - A confidence is about the last name in a path. Each folder above has its own entry.
 - Only siblings that are clear and aren't plain ASCII are evidence. A parent folder's name isn't.
 - Routes that lead to the same text are one reading, which is labeled with the simplest of them.
+- A name's `mac` readings follow its others. As evidence and for support, they count as they would
+  have before the Mac.
 - Both Mac-style letters and keyboard letters (ㅎㅏㄱ) are joined, even in a name that's only partly
   split. Keyboard letters aren't joined if that would leave a vowel over, as in ㅋㅋㅠㅠ.
 - A reading doesn't look like text if half or more of its characters beyond ASCII are rare or

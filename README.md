@@ -40,7 +40,7 @@ same as another's, `bytes` gives its path below the archive's top, ready to past
 |-|-|
 | `-t`, `--table FILE` | The old encoding, which the catalog calls `legacy`. Lines look like `0xB0A1 0xAC00 # comment`, as in the Unicode Consortium's CP949.TXT. Required. |
 | `-w`, `--words FILE` | More familiar words, such as your clubs and members, in UTF-8 with white space between them. May be repeated. src/words.txt has those that are built in. |
-| `--json` | Prints a JSON object to a line, with the percent-encoded `raw_path` and every reading's steps, `score` and `support`. |
+| `--json` | Prints a JSON object to a line, with the percent-encoded `raw_path` and every reading's steps, `score` and `support`. Only a `mac` reading has `"accents_split":true`. |
 
 It exits with 0 for a whole catalog, 1 if part of the archive couldn't be listed, 2 for bad input
 and 3 if output was lost. It keeps the catalog in memory: 780,000 names took 5 s and 750 MB.
@@ -50,6 +50,12 @@ and 3 if output was lost. It keeps the catalog in memory: 780,000 names took 5 s
 It tries each name as UTF-8 and as the old encoding. It tries both again as text that was mistaken
 for Latin-1, Windows-1252, CP437 or the old encoding and then saved as UTF-8, which the catalog
 writes as `legacy as latin-1`. In each result, it tries joining `split` letters into syllables.
+
+A Mac splits accented letters too, so that È becomes E and U+0300. If a name was mistaken for
+Latin-1, Windows-1252 or CP437 and then had all of its accents split, it gets the converted-twice
+readings that it had before, with the same scores. Their routes end in `mac`, as in
+`legacy as latin-1, mac`. A name isn't recovered if only some of its accents are split, or if it was
+mistaken for the old encoding before it reached a Mac. **Such gibberish may be called clear.**
 
 A reading loses points for each character beyond ASCII: 3 in a familiar word, 10 for an everyday
 syllable, 20 for a rare one, and so on (src/scoring.stet). The clear names in the same folder then
@@ -63,7 +69,9 @@ add up to 6 points of support for their encoding, and 3 for a word in common.
 | `ambiguous` | The best readings tie, even with the neighbors. All are shown, as `{a\|b}`. |
 | `unreadable` | No reading gives back the bytes, as when a name was cut inside a character. |
 
-The scores favor Korean, so a very short foreign name, such as `ı`, may be taken for Hangul.
+The scores favor Korean, so a very short foreign name, such as `ı`, may be taken for Hangul. But
+split accents score well as UTF-8, so a short garbled name from a Mac that has no familiar word and
+looks like a Latin one, such as `ÄçÀè` for 쾅잭, may be called clear as it stands.
 
 ## What's proved, and what isn't
 
@@ -79,5 +87,5 @@ offered. It's proved that no reading skips this. That the reversal itself is rig
 against Python's codecs on about 40,000 garbled and random names.
 
 **Only tested:** listing the archive and reporting its gaps, reading the table, finding the true
-reading, the scores and the neighbors' support, and printing the rows, which includes escaping
-characters that a terminal would act on.
+reading (with or without split accents), the scores and the neighbors' support, and printing the
+rows, which includes escaping characters that a terminal would act on.
