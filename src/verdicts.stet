@@ -23,6 +23,13 @@ pub table Verdict.confidence(self) -> Str {
 
 // Returns the reading that was picked, or those that tied.
 pub fn Verdict.best(self) -> List<Int> {
+  claim every reading: Int {
+    if picks(self, reading) { result == [reading] }
+  }
+
+  claim if self is :ambiguous(tied) { result == tied }
+  claim if self is :unreadable { result.is_empty() }
+
   match self {
     :clear(reading) | :likely(reading) | :doubtful(reading) => [reading]
     :ambiguous(tied) => tied
@@ -50,14 +57,58 @@ pub spec fn is_best(ratings: [Rating], support: [Support], reading: Int) -> Bool
   }
 }
 
+// Whether a reading looks like text, has more support than any other, and with that leads by 3.
+pub spec fn is_favored(ratings: [Rating], support: [Support], reading: Int) -> Bool {
+  0 <= reading < ratings.size == support.size
+    and ratings[reading].looks_like_text
+    and support[reading] > 0
+    and every other in 0..ratings.size {
+      other == reading
+        or (support[reading] > support[other]
+          and ratings[reading].score + support[reading]
+            >= ratings[other].score + support[other] + 3)
+    }
+}
+
 // What a verdict has to be, however the neighbors' support was worked out.
 pub spec fn is_fair(verdict: Verdict, ratings: [Rating], support: [Support]) -> Bool {
-  (verdict is :unreadable) == (ratings.size == 0) and every reading in 0..ratings.size {
-    // A clear reading is never overruled, and no other is called clear.
-    is_clear(ratings, reading) == (verdict is :clear(chosen) and chosen == reading)
-      // The best readings are picked or listed as tied, and no others are.
-      and is_best(ratings, support, reading)
-        == (picks(verdict, reading) or (verdict is :ambiguous(tied) and tied.has(reading)))
+  is_earned(verdict, ratings, support)
+    and (verdict is :unreadable) == (ratings.size == 0)
+    and every reading in 0..ratings.size {
+      // A clear reading is never overruled, and no other is called clear.
+      is_clear(ratings, reading) == (verdict is :clear(chosen) and chosen == reading)
+        // The best readings are picked or listed as tied, and no others are.
+        and is_best(ratings, support, reading)
+          == (picks(verdict, reading) or (verdict is :ambiguous(tied) and tied.has(reading)))
+    }
+}
+
+// Whether a verdict meets the condition for its confidence, and names only readings that exist.
+pub spec fn is_earned(verdict: Verdict, ratings: [Rating], support: [Support]) -> Bool {
+  match verdict {
+    :clear(chosen) => is_clear(ratings, chosen)
+    :likely(chosen) => is_favored(ratings, support, chosen)
+    :doubtful(chosen) => 0 <= chosen < ratings.size and not is_favored(ratings, support, chosen)
+    :ambiguous(tied) => tied.size >= 2
+      and (every reading in tied { 0 <= reading < ratings.size })
+      and every j in 0..tied.size, i in 0..j { tied[i] < tied[j] }
+    :unreadable => ratings.size == 0
+  }
+}
+
+// The catalogs print what `best` and `confidence` return. So none hides a reading that ties for the
+// most points, shows a worse one as the name, or says "ambiguous" or "clear" of the wrong name.
+pub proof fn fair_verdict_is_told(verdict: Verdict, ratings: [Rating], support: [Support]) {
+  require is_fair(verdict, ratings, support)
+  claim every reading: Int {
+    verdict.best().has(reading) == is_best(ratings, support, reading)
+  }
+
+  claim every reading: Int { (verdict.best() == [reading]) == picks(verdict, reading) }
+  claim (verdict.confidence() == "clear")
+    == any reading in 0..ratings.size { is_clear(ratings, reading) }
+  claim (verdict.confidence() == "ambiguous") == any second in 0..ratings.size, first in 0..second {
+    is_best(ratings, support, first) and is_best(ratings, support, second)
   }
 }
 
@@ -77,7 +128,6 @@ pub fn clear_reading(ratings: [Rating]) -> Int? {
 pub fn decide(ratings: [Rating], support: [Support]) -> Verdict {
   require ratings.size == support.size
   claim is_fair(result, ratings, support)
-  claim if result is :ambiguous(tied) { tied.size >= 2 }
 
   // Neighbors never get a reading picked that is far worse than another by itself.
   claim every reading in 0..ratings.size, other in 0..ratings.size {
@@ -91,8 +141,10 @@ pub fn decide(ratings: [Rating], support: [Support]) -> Verdict {
   leaders = positions_of(top, totals)
   [leader] = leaders else return :ambiguous(leaders)
 
-  is_favored = support[leader] > 0 and leads_by(1, support.map(points => Int(points)), leader)
-  if is_favored and ratings[leader].looks_like_text and leads_by(likely_lead, totals, leader) {
+  has_most_support = support[leader] > 0 and leads_by(1, support.map(points => Int(points)), leader)
+  if has_most_support
+      and ratings[leader].looks_like_text
+      and leads_by(likely_lead, totals, leader) {
     :likely(leader)
   } else {
     :doubtful(leader)
@@ -113,6 +165,7 @@ fn leads_by(lead: Int, points: [Int], leader: Int) -> Bool {
 fn positions_of(wanted: Int, points: [Int]) -> List<Int> {
   claim every i in result { 0 <= i < points.size and points[i] == wanted }
   claim every i in 0..points.size { points[i] != wanted or result.has(i) }
+  claim every j in 0..result.size, i in 0..j { result[i] < result[j] }
 
   var positions = List<Int>()
   for i, each_one in points {
