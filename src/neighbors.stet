@@ -15,18 +15,70 @@ fn origin_of(reading: Reading) -> Origin {
   Origin { encoding: reading.encoding, was_converted_twice: reading.mistaken_for is not none }
 }
 
-pub type Evidence { votes: Map<Origin, Size> = Map(), words: Set<Text> = Set() }
+// The support that a reading is due from these clear readings: up to 6 points for the share of them
+// that were made as it was, and 3 if one of them has a word of its.
+pub spec fn support_from(witnesses: [Reading], reading: Reading) -> Int {
+  alike = witnesses.count(witness => were_made_alike(witness, reading))
+  shares_word = any word in words_in(reading.text) { has_word(witnesses, word) }
+  7 * alike / (witnesses.size + 1) + if shares_word { 3 } else { 0 }
+}
 
-pub fn Evidence.new() -> Evidence { Evidence {} }
+spec fn were_made_alike(a: Reading, b: Reading) -> Bool {
+  a.encoding == b.encoding and (a.mistaken_for is none) == (b.mistaken_for is none)
+}
+
+spec fn has_word(witnesses: [Reading], word: Str) -> Bool {
+  any witness in witnesses { words_in(witness.text).has(word) }
+}
+
+// Names that have nothing in common with a reading never speak for it, however many there are.
+pub proof fn strangers_give_no_support(witnesses: [Reading], reading: Reading) {
+  require every witness in witnesses { witness.encoding != reading.encoding }
+  require every word in words_in(reading.text) { not has_word(witnesses, word) }
+  claim support_from(witnesses, reading) == 0
+}
+
+// `votes` and `words` sum up `witnesses`, the readings that have been counted.
+pub type Evidence {
+  votes: Map<Origin, Size> = Map(),
+  words: Set<Text> = Set(),
+  pub readonly witnesses: ProofOnly<List<Reading>> = proof_only([]),
+}
+  claim @votes.values().sum() == @witnesses.size
+  claim every origin: Origin {
+    (@votes.get(origin) else 0) == @witnesses.count(witness => origin_of(witness) == origin)
+  }
+  claim every word: Text { @words.has(word) == has_word(@witnesses, word) }
+
+pub fn Evidence.new() -> Evidence {
+  claim result.witnesses.is_empty()
+
+  Evidence {}
+}
 
 // Counts a name's clear reading. ASCII is the same in every encoding, so it has no vote.
 pub fn Evidence.add(edit self, clear: Reading) {
+  claim @witnesses
+    == if clear.text.bytes.is_ascii() { old @witnesses } else { old @witnesses + [clear] }
+
   if clear.text.bytes.is_ascii() { return }
   @votes.get_or_insert(origin_of(clear), 0) += 1
   for word in words_in(clear.text) { @words.add(word) }
+  prove every word: Text {
+    @words.has(word) == ((old @words).has(word) or words_in(clear.text).has(word))
+  }
+
+  prove every word: Text {
+    has_word(@witnesses + [clear], word)
+      == (has_word(@witnesses, word) or words_in(clear.text).has(word))
+  }
+
+  @witnesses = proof_only(@witnesses + [clear])
 }
 
 pub fn Evidence.support_for(self, reading: Reading) -> Support {
+  claim result == support_from(@witnesses, reading)
+
   // The extra voter keeps a single neighbor from counting as much as a whole folder of them.
   voters = @votes.values().sum() + 1
   share = encoding_points * (@votes.get(origin_of(reading)) else 0) / voters

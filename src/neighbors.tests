@@ -38,3 +38,10 @@ test "ASCII names are no evidence" {
   evidence.add(Reading { text: "notes.hwp", encoding: :utf8 })
   expect evidence.support_for(Reading { text: "å.hwp", encoding: :utf8 }) == 0
 }
+
+// The claims take words_in as it is.
+test "a word is a whole run of characters beyond ASCII" {
+  expect words_in("2004 학생회_예산(안)café.hwp") == ["학생회", "예산", "안", "é"]
+  expect words_in("\u{7f}\u{80}책\u{3000}표") == ["\u{80}책\u{3000}표"]
+  expect words_in(each("", "notes 2.txt")).is_empty()
+}

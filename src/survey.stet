@@ -1,11 +1,13 @@
 // Reads every name of an archive: first each by itself, and then beside its siblings.
 import ./archive { Item }
 import ./mapping { Mapping }
-import ./neighbors { Evidence }
+import ./neighbors { Evidence, support_from }
 import ./readings { Reading, readings_of }
 import ./scoring { Rating, rate }
 import ./verdicts { Support, Verdict, is_fair }
 import ./vocabulary { Vocabulary }
+
+part proofs/survey
 
 // All that's known of a name without its neighbors. There's a rating for each reading.
 pub data Study { readings: List<Reading>, ratings: List<Rating> }
@@ -19,6 +21,23 @@ pub fn study_alone(name: [u8], legacy: Mapping, vocabulary: Vocabulary) -> Study
 
   offered = readings_of(name, legacy)
   Study { readings: offered, ratings: offered.map(reading => rate(reading, vocabulary)) }
+}
+
+// What a name gives as evidence in a folder: its clear reading, if it's there and isn't ASCII.
+pub spec fn testimony(folder: [u8], item: Item, study: Study) -> [Reading] {
+  clear = verdicts.clear_reading(study.ratings) else return []
+  reading = study.readings[clear]
+  if item.folder == folder and not reading.text.bytes.is_ascii() { [reading] } else { [] }
+}
+
+pub spec fn witnesses_in(folder: [u8], entries: [Entry]) -> [Reading] {
+  entries.flat_map(entry => testimony(folder, entry.item, entry.study))
+}
+
+pub spec fn is_supported_by(entry: Entry, witnesses: [Reading]) -> Bool {
+  entry.support.size == entry.study.readings.size and every i, reading in entry.study.readings {
+    entry.support[i] == support_from(witnesses, reading)
+  }
 }
 
 pub fn survey(items: [Item], legacy: Mapping, vocabulary: Vocabulary) -> List<Entry> {
@@ -37,6 +56,11 @@ pub fn survey(items: [Item], legacy: Mapping, vocabulary: Vocabulary) -> List<En
   // No neighbor overrules a clear reading, and a tie is marked.
   claim every entry in result { is_fair(entry.verdict, entry.study.ratings, entry.support) }
 
+  // Support comes from all of the clear names in the same folder, and from no others.
+  claim every entry in result {
+    is_supported_by(entry, witnesses_in(entry.item.folder, result))
+  }
+
   var studies = List<Study>()
   for i, item in items {
     invariant studies.size == i
@@ -46,12 +70,24 @@ pub fn survey(items: [Item], legacy: Mapping, vocabulary: Vocabulary) -> List<En
   }
 
   folders = gather_evidence(items, studies)
+  spec studied = studies
   var entries = List<Entry>()
   for i, study in take studies {
     invariant entries.size == i and every j in 0..i { entries[j].item == items[j] }
+    invariant every j in 0..i { entries[j].study == studied[j] }
+    invariant every j in 0..i {
+      is_supported_by(entries[j], witnesses_among(items[j].folder, items, studied, items.size))
+    }
 
     evidence = folders.get(items[i].folder) else panic("every item's folder has evidence")
     entries.push(judge(items[i], study, evidence))
+  }
+
+  prove every entry in entries {
+    witnesses_in(entry.item.folder, entries)
+      == witnesses_among(entry.item.folder, items, studied, items.size)
+  } by {
+    entries_keep_witnesses(entry.item.folder, items, studied, entries)
   }
 
   entries
@@ -60,6 +96,7 @@ pub fn survey(items: [Item], legacy: Mapping, vocabulary: Vocabulary) -> List<En
 fn judge(item: Item, take study: Study, evidence: Evidence) -> Entry {
   claim result.item == item and result.study == old study
   claim is_fair(result.verdict, result.study.ratings, result.support)
+  claim is_supported_by(result, evidence.witnesses)
 
   support = study.readings.map(reading => evidence.support_for(reading))
   verdict = verdicts.decide(study.ratings, support)
@@ -69,9 +106,19 @@ fn judge(item: Item, take study: Study, evidence: Evidence) -> Entry {
 // Only clear names count, so one guess never supports another, and the files' order doesn't matter.
 fn gather_evidence(items: [Item], studies: [Study]) -> Map<List<u8>, Evidence> {
   require items.size == studies.size
+  claim every folder: List<u8> {
+    if result.get(folder) is some(evidence) {
+      evidence.witnesses == witnesses_among(folder, items, studies, items.size)
+    }
+  }
 
   var folders = Map<List<u8>, Evidence>()
   for i, study in studies {
+    invariant every folder: List<u8> {
+      witnesses_among(folder, items, studies, i)
+        == if folders.get(folder) is some(found) { found.witnesses } else { [] }
+    }
+
     edit evidence = folders.get_or_insert_by(items[i].folder, () => Evidence.new())
     if verdicts.clear_reading(study.ratings) is some(clear) { evidence.add(study.readings[clear]) }
   }
