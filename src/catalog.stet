@@ -3,6 +3,7 @@ import unicode
 import ./escaping { escape_bytes, escape_text }
 import ./readings { Reading }
 import ./survey { Entry }
+import ./verdicts { picks }
 
 // `entry` is a position in the survey. A row has a twin if another's path looks the same.
 pub data Row { entry: Int, path: Text, has_twin: Bool }
@@ -18,10 +19,29 @@ pub fn arrange(entries: [Entry]) -> List<Row> {
     any row in result { row.entry == i }
   }
 
-  places = places_of(entries)
-  var uses = Map<Text, Int>()
-  for place in places { uses.increment(unicode.nfc(place.path)) }
+  claim result.all_distinct(row => row.entry)
+  claim every row in result { 0 <= row.entry < entries.size }
 
+  // A row's path is that of its folder's row, and then its own readable name.
+  claim every row in result {
+    entry = entries[row.entry]
+    if entry.item.folder.is_empty() {
+      row.path == readable_name(entry)
+    } else {
+      any parent in result {
+        entries[parent.entry].item.path() == entry.item.folder
+          and row.path == "{parent.path}/{readable_name(entry)}"
+      }
+    }
+  }
+
+  // Files that read the same are marked, so that their bytes are shown.
+  claim every row in result, other in result {
+    if row.entry != other.entry and row.path == other.path { row.has_twin }
+  }
+
+  places = places_of(entries)
+  uses = count_paths(places)
   var rows = List.filled_by(entries.size, i => {
     Row { entry: i, path: places[i].path, has_twin: uses.get(unicode.nfc(places[i].path)) != 1 }
   })
@@ -30,9 +50,43 @@ pub fn arrange(entries: [Entry]) -> List<Row> {
   rows
 }
 
+fn count_paths(places: [Place]) -> Map<Text, Int> {
+  claim every j in 0..places.size, i in 0..j {
+    if places[i].path == places[j].path { (result.get(unicode.nfc(places[i].path)) else 0) >= 2 }
+  }
+
+  var uses = Map<Text, Int>()
+  for at, place in places {
+    invariant every _, count in uses { count >= 1 }
+    invariant every i in 0..at { uses.has(unicode.nfc(places[i].path)) }
+    invariant every j in 0..at, i in 0..j {
+      if places[i].path == places[j].path { (uses.get(unicode.nfc(places[i].path)) else 0) >= 2 }
+    }
+
+    uses.increment(unicode.nfc(place.path))
+  }
+
+  uses
+}
+
 fn places_of(entries: [Entry]) -> List<Place> {
+  claim result.size == entries.size
+  claim every i, entry in entries {
+    if entry.item.folder.is_empty() {
+      result[i].path == readable_name(entry)
+    } else {
+      any parent in 0..i {
+        entries[parent].item.path() == entry.item.folder
+          and result[i].path == "{result[parent].path}/{readable_name(entry)}"
+      }
+    }
+  }
+
   var places = List<Place>(), folders = Map<List<u8>, Int>()
   for i, entry in entries {
+    invariant places.size == i
+    invariant every path, at in folders { 0 <= at < i and entries[at].item.path() == path }
+
     name = readable_name(entry)
 
     // The raw name in the key keeps the contents of two folders apart, if they read the same.
@@ -51,6 +105,16 @@ fn places_of(entries: [Entry]) -> List<Place> {
 
 // An ambiguous name shows all of its tied readings, even in the paths below it.
 fn readable_name(entry: Entry) -> Text {
+  claim every i, reading in entry.study.readings {
+    if picks(entry.verdict, i) { result == escape_text(reading.text) }
+  }
+
+  claim if entry.verdict is :ambiguous(tied) {
+    result == "\{" + tied.map(i => escape_text(entry.study.readings[i].text)).join("|") + "}"
+  }
+
+  claim if entry.verdict is :unreadable { result == escape_bytes(entry.item.name) }
+
   texts = entry.verdict.best().map(i => escape_text(entry.study.readings[i].text))
   match texts {
     [] => escape_bytes(entry.item.name)
@@ -65,10 +129,13 @@ const route_width = 22
 // Returns a line for the entry. If it isn't clear, or has a twin, indented lines follow, with its
 // other readings and the bytes to find it by.
 pub fn format_row(row: Row, entry: Entry) -> Text {
+  claim result.starts_with(format_heading(row, entry))
+  claim if row.has_twin or entry.verdict is not :clear(_) {
+    result.ends_with("$'{escape_bytes(entry.item.path())}'\n")
+  }
+
   best = entry.verdict.best()
-  route = if best is [picked] { route_of(entry.study.readings[picked]) } else { "?" }
-  slash = if entry.item.kind is :folder { "/" } else { "" }
-  var lines = format_line(entry.verdict.confidence(), route, "{row.path}{slash}")
+  var lines = format_heading(row, entry)
 
   is_clear = entry.verdict is :clear(_)
   for i, reading in entry.study.readings {
@@ -82,6 +149,22 @@ pub fn format_row(row: Row, entry: Entry) -> Text {
   }
 
   lines
+}
+
+fn format_heading(row: Row, entry: Entry) -> Text {
+  claim result.starts_with(entry.verdict.confidence())
+  claim result.ends_with(
+    if entry.item.kind is :folder { "  {row.path}/\n" } else { "  {row.path}\n" }
+  )
+
+  route = if entry.verdict.best() is [picked] {
+    route_of(entry.study.readings[picked])
+  } else {
+    "?"
+  }
+
+  slash = if entry.item.kind is :folder { "/" } else { "" }
+  format_line(entry.verdict.confidence(), route, "{row.path}{slash}")
 }
 
 fn format_line(label: Str, route: Str, name: Str) -> Text {

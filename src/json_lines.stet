@@ -2,6 +2,7 @@
 import json { Json }
 import ./catalog { Row }
 import ./survey { Entry }
+import ./verdicts { is_best }
 
 data JsonEntry is Json {
   path: Text,
@@ -27,7 +28,19 @@ data JsonReading is Json {
 const plain_in_path = ascii_set_where(c => c is ' '..='~' and c != '%')
 
 pub fn format_row(row: Row, entry: Entry) -> Text {
-  object = JsonEntry {
+  escape_unsafe_chars(json.encode(describe_entry(row, entry))) + "\n"
+}
+
+fn describe_entry(row: Row, entry: Entry) -> JsonEntry {
+  claim result.path == row.path and result.confidence == entry.verdict.confidence()
+
+  // Every reading is there, and just those with the most points are marked as best.
+  claim result.readings.size == entry.study.readings.size and every i, shown in result.readings {
+    shown.text == entry.study.readings[i].text
+      and shown.is_best == is_best(entry.study.ratings, entry.support, i)
+  }
+
+  JsonEntry {
     path: row.path,
     raw_path: entry.item.path().percent_encode(plain_in_path),
     kind: entry.item.kind.name,
@@ -35,8 +48,6 @@ pub fn format_row(row: Row, entry: Entry) -> Text {
     has_twin: row.has_twin,
     readings: List.filled_by(entry.study.readings.size, i => describe_reading(entry, i)),
   }
-
-  escape_unsafe_chars(json.encode(object)) + "\n"
 }
 
 fn describe_reading(entry: Entry, position: Int) -> JsonReading {

@@ -13,8 +13,15 @@ part proofs/survey
 pub data Study { readings: List<Reading>, ratings: List<Rating> }
   where readings.size == ratings.size
 
-// There's a support for each of the study's readings.
-pub data Entry { item: Item, study: Study, support: List<Support>, verdict: Verdict }
+// There's a support for each of the study's readings. Only this module can make or change an entry.
+pub type Entry {
+  pub readonly item: Item,
+  pub readonly study: Study,
+  pub readonly support: List<Support>,
+  pub readonly verdict: Verdict,
+}
+  // No neighbor overrules a clear reading, and a tie is marked.
+  claim is_fair(@verdict, @study.ratings, @support)
 
 pub fn study_alone(name: [u8], legacy: Mapping, vocabulary: Vocabulary) -> Study {
   claim every reading in result.readings { reading.restore(legacy) == name }
@@ -52,9 +59,6 @@ pub fn survey(items: [Item], legacy: Mapping, vocabulary: Vocabulary) -> List<En
   claim every entry in result, reading in entry.study.readings {
     reading.restore(legacy) == entry.item.name
   }
-
-  // No neighbor overrules a clear reading, and a tie is marked.
-  claim every entry in result { is_fair(entry.verdict, entry.study.ratings, entry.support) }
 
   // Support comes from all of the clear names in the same folder, and from no others.
   claim every entry in result {
@@ -95,7 +99,6 @@ pub fn survey(items: [Item], legacy: Mapping, vocabulary: Vocabulary) -> List<En
 
 fn judge(item: Item, take study: Study, evidence: Evidence) -> Entry {
   claim result.item == item and result.study == old study
-  claim is_fair(result.verdict, result.study.ratings, result.support)
   claim is_supported_by(result, evidence.witnesses)
 
   support = study.readings.map(reading => evidence.support_for(reading))
