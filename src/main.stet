@@ -3,7 +3,7 @@ import cli
 import io
 import system
 import ./archive
-import ./catalog
+import ./catalog { Row }
 import ./escaping { escape_bytes }
 import ./json_lines
 import ./mapping { BadLine, Mapping, NoTwoByteCodes }
@@ -39,6 +39,7 @@ fn report(exit: Exit, message: Str) -> u8 {
 fn report_gaps(gaps: [archive.Gap]) -> u8 {
   // A catalog that has a gap never counts as a success.
   claim (result == 0) == gaps.is_empty()
+  claim report.calls.size == gaps.size
 
   for gap in gaps {
     _ = report(:incomplete, "couldn't list all of $'{escape_bytes(gap.path)}': {gap.reason}")
@@ -75,21 +76,42 @@ fn load_vocabulary(files: [cli.File]) -> Vocabulary {
   words
 }
 
-fn print_catalog(entries: [Entry], as_json: Bool) {
-  rows = catalog.arrange(entries)
-  io.with_stdout(add => {
-    for row in rows {
-      entry = entries[row.entry]
-      add(if as_json { json_lines.format_row(row, entry) } else { catalog.format_row(row, entry) })
-    }
-  })
+fn format_row(row: Row, entries: [Entry], as_json: Bool) -> Text {
+  entry = entries[row.entry]
+  if as_json { json_lines.format_row(row, entry) } else { catalog.format_row(row, entry) }
+}
+
+fn print_rows(rows: [Row], entries: [Entry], as_json: Bool) {
+  // Each row is printed once, in order, and nothing else is.
+  claim if succeeds {
+    io.printed() == rows.flat_map(row => format_row(row, entries, as_json).bytes)
+  }
+
+  io.with_stdout(add => for row in rows { add(format_row(row, entries, as_json)) })
 }
 
 fn run(options: Options) -> u8 {
+  // A run succeeds only if the listing had no gap.
+  claim if succeeds and result == 0 {
+    any archive.list(_) returned listing { listing.gaps.is_empty() }
+  }
+
+  // With or without gaps, what's printed is the catalog of all that was listed.
+  claim if succeeds and result <= 1 {
+    any archive.list(_) returned listing {
+      any survey.survey(items, _, _) returned entries {
+        items == listing.items
+          and io.printed() == catalog.arrange(entries)
+            .flat_map(row => format_row(row, entries, options.json).bytes)
+      }
+    }
+  }
+
   legacy = load_table(options.legacy_table)
   words = load_vocabulary(options.words)
   listing = archive.list(options.archive.path())
-  print_catalog(survey.survey(listing.items, legacy, words), options.json) catch e {
+  entries = survey.survey(listing.items, legacy, words)
+  print_rows(catalog.arrange(entries), entries, options.json) catch e {
     return report(:output_lost, "the catalog is incomplete: {e}")
   }
 
@@ -97,6 +119,9 @@ fn run(options: Options) -> u8 {
 }
 
 fn main() -> u8 {
+  // Apart from --help and the like, the command succeeds only if a run did.
+  claim if result == 0 { run returned 0 or cli.report called }
+
   options = cli.read<Options>("namesurvey") catch e { return cli.report(e) }
   run(options) catch e {
     match e {

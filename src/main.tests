@@ -153,6 +153,21 @@ test "a folder that can't be listed is reported, and the rest is still cataloged
   })
 }
 
+test "every gap is reported, and JSON has a line for each name that was listed" with scenarios {
+  with_archive([concat(["a/1"]), concat(["b\u{1b}[2J\n/2"]), concat(["c/3"])], () => {
+    for folder in ["a", "b\u{1b}[2J\n"] { file_details.chmod("club/{folder}", 0) }
+
+    result = run_command("-t cp949 --json club")
+    expect result.exit_code == 1
+    expect result.stdout.lines().map(line => line.cut(',').0)
+      == [`{"path":"a"`, `{"path":"b\\u{1b}[2J\\u{0a}"`, `{"path":"c"`, `{"path":"c/3"`]
+    expect result.stderr.lines() == [
+      `namesurvey: couldn't list all of $'a': access is denied`,
+      `namesurvey: couldn't list all of $'b\x1b[2J\x0a': access is denied`,
+    ]
+  })
+}
+
 test "bad input is refused before anything is printed" with scenarios {
   (arguments, message) = each(
     ("-t cp949 nowhere", `"nowhere": no such file or folder`),
