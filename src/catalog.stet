@@ -1,12 +1,13 @@
 // Puts a survey's entries in order under readable paths, and writes them for a person.
 import unicode
-import ./escaping { escape_bytes, escape_text }
+import ./escaping { escape_bytes, escape_text, has_no_controls, is_one_line }
 import ./readings { Reading }
 import ./survey { Entry }
 import ./verdicts { picks }
 
 // `entry` is a position in the survey. A row has a twin if another's path looks the same.
-pub data Row { entry: Int, path: Text, has_twin: Bool }
+pub type Row { pub readonly entry: Int, pub readonly path: Text, pub readonly has_twin: Bool }
+  claim has_no_controls(@path)
 
 // Where an entry goes in the catalog.
 data Place { path: Text, sort_key: List<u8> }
@@ -70,6 +71,7 @@ fn count_paths(places: [Place]) -> Map<Text, Int> {
 }
 
 fn places_of(entries: [Entry]) -> List<Place> {
+  claim every place in result { has_no_controls(place.path) }
   claim result.size == entries.size
   claim every i, entry in entries {
     if entry.item.folder.is_empty() {
@@ -105,6 +107,7 @@ fn places_of(entries: [Entry]) -> List<Place> {
 
 // An ambiguous name shows all of its tied readings, even in the paths below it.
 fn readable_name(entry: Entry) -> Text {
+  claim has_no_controls(result)
   claim every i, reading in entry.study.readings {
     if picks(entry.verdict, i) { result == escape_text(reading.text) }
   }
@@ -126,9 +129,20 @@ fn readable_name(entry: Entry) -> Text {
 const confidence_width = 10
 const route_width = 22
 
+// Whether these are whole lines, with no other ASCII control character, and all but the first are
+// indented.
+pub spec fn is_one_block(lines: [u8]) -> Bool {
+  lines.last() == '\n' and every i in 0..lines.size - 1 {
+    if lines[i] == '\n' { lines[i + 1] == ' ' } else { lines[i] >= ' ' and lines[i] != 0x7f }
+  }
+}
+
 // Returns a line for the entry. If it isn't clear, or has a twin, indented lines follow, with its
 // other readings and the bytes to find it by.
 pub fn format_row(row: Row, entry: Entry) -> Text {
+  // No name can forge a row.
+  claim is_one_block(result)
+
   claim result.starts_with(format_heading(row, entry))
   claim if row.has_twin or entry.verdict is not :clear(_) {
     result.ends_with("$'{escape_bytes(entry.item.path())}'\n")
@@ -139,6 +153,8 @@ pub fn format_row(row: Row, entry: Entry) -> Text {
 
   is_clear = entry.verdict is :clear(_)
   for i, reading in entry.study.readings {
+    invariant is_one_block(lines)
+
     if is_clear or best == [i] { continue }
     label = if best.has(i) { "  tied" } else { "  or" }
     lines.add(format_line(label, route_of(reading), escape_text(reading.text)))
@@ -152,6 +168,7 @@ pub fn format_row(row: Row, entry: Entry) -> Text {
 }
 
 fn format_heading(row: Row, entry: Entry) -> Text {
+  claim is_one_line(result)
   claim result.starts_with(entry.verdict.confidence())
   claim result.ends_with(
     if entry.item.kind is :folder { "  {row.path}/\n" } else { "  {row.path}\n" }
@@ -168,10 +185,15 @@ fn format_heading(row: Row, entry: Entry) -> Text {
 }
 
 fn format_line(label: Str, route: Str, name: Str) -> Text {
+  proved require has_no_controls(label) and has_no_controls(route) and has_no_controls(name)
+  claim is_one_line(result) and result.starts_with(label)
+
   "{label.pad_end(confidence_width)}  {route.pad_end(route_width)}  {name}\n"
 }
 
 fn route_of(reading: Reading) -> Text {
+  claim has_no_controls(result)
+
   if reading.text.bytes.is_ascii() { return "ascii" }
 
   var route: Text = reading.encoding.label

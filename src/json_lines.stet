@@ -1,6 +1,7 @@
 // Writes the catalog for other programs, as one JSON object to a line.
 import json { Json }
 import ./catalog { Row }
+import ./escaping { has_no_controls, is_one_line }
 import ./survey { Entry }
 import ./verdicts { is_best }
 
@@ -28,6 +29,8 @@ data JsonReading is Json {
 const plain_in_path = ascii_set_where(c => c is ' '..='~' and c != '%')
 
 pub fn format_row(row: Row, entry: Entry) -> Text {
+  claim is_one_line(result)
+
   escape_unsafe_chars(json.encode(describe_entry(row, entry))) + "\n"
 }
 
@@ -67,6 +70,8 @@ fn describe_reading(entry: Entry, position: Int) -> JsonReading {
 
 // JSON allows some characters in a string that a terminal would act on.
 fn escape_unsafe_chars(encoded: Str) -> Text {
+  claim has_no_controls(result)
+
   var escaped = ""
   for char in encoded.chars {
     if char.is_unsafe_to_print() {
