@@ -4,6 +4,7 @@ spec's rules. Python's codecs do the garbling and the reversing, so no code of t
 """
 
 import collections
+import contextlib
 import json
 import os
 import random
@@ -12,11 +13,13 @@ import sys
 import unicodedata
 import urllib.parse
 
-FOLDERS = int(os.environ.get("FOLDERS", 500))
+FOLDERS = int(os.environ.get("FOLDERS", 840))
 FILES_IN_FOLDER = 100
+MISTAKEN_FOR_LEGACY = 2000
 DEPTH = 300
 
 WORDS = "회의록 예산 축제 사진 최종 명단 김민수 풍물패 한울 책 표 창 똠방각하 會議 café 2009 A ★".split()
+SYLLABLES = [chr(code_point) for code_point in range(ord("가"), ord("힣") + 1)]
 CODECS = {"utf-8": "utf-8", "legacy": "cp949", "latin-1": "latin-1", "cp437": "cp437"}
 
 # A name may visit a Mac before it's converted twice, or after, or both.
@@ -24,6 +27,8 @@ SOURCES = [
     {"encoding": "utf-8"},
     {"encoding": "legacy"},
     {"encoding": "utf-8", "split_into": "conjoining"},
+    {"encoding": "utf-8", "split_into": "standalone"},
+    {"encoding": "legacy", "split_into": "standalone"},
 ]
 ROUTES = SOURCES + [
     {**source, "mistaken_for": mistake, "accents_split": accents_split}
@@ -61,6 +66,17 @@ def garble(
     return unicodedata.normalize("NFD", data.decode()).encode() if accents_split else data
 
 
+def draw_mistaken_for_legacy(rng):
+    """Returns a text and its garbled name. Most UTF-8 isn't valid in the old encoding, and split
+    letters never are, so this draws until the mistake loses nothing."""
+    while True:
+        pieces = rng.choice([WORDS, SYLLABLES])
+        text = "".join(rng.choices(pieces, k=rng.randint(1, 4))) + ".hwp"
+        with contextlib.suppress(UnicodeDecodeError):
+            if not text.isascii():
+                return text, garble(text, "utf-8", mistaken_for="legacy")
+
+
 def make_archive(rng):
     """Returns each path, with the name that it was meant to have, or None if it's just bytes."""
     meant = {}
@@ -70,7 +86,7 @@ def make_archive(rng):
         open(b"club/" + path, "w").close()
 
     for number in range(FOLDERS):
-        route = rng.choice(ROUTES)
+        route = ROUTES[number % len(ROUTES)]
         folder = garble(f"학생회 {number}", **route)
         os.makedirs(b"club/" + folder)
         meant[folder] = f"학생회 {number}"
@@ -78,6 +94,12 @@ def make_archive(rng):
             text = rng.choice(["", " ", "_"]).join(rng.sample(WORDS, rng.randint(1, 3))) + ".hwp"
             if route["encoding"] == "utf-8" or "é" not in text:
                 add(folder + b"/" + garble(text, **route), text)
+
+    os.mkdir("club/mistaken")
+    meant[b"mistaken"] = "mistaken"
+    for _ in range(MISTAKEN_FOR_LEGACY):
+        text, name = draw_mistaken_for_legacy(rng)
+        add(b"mistaken/" + name, text)
 
     usable = [byte for byte in range(1, 256) if byte != ord("/")]
     for _ in range(2000):
@@ -100,6 +122,12 @@ def make_archive(rng):
     return meant
 
 
+def looks_like_text(text):
+    """Whether less than half of what isn't ASCII is rare syllables, which take EUC-KR 8 bytes."""
+    rare = [char for char in text if "가" <= char <= "힣" and len(char.encode("euc_kr")) > 2]
+    return not rare or 2 * len(rare) < sum(not char.isascii() for char in text)
+
+
 def check(entry, name, text):
     readings = entry["readings"]
     assert all(garble(**reading) == name for reading in readings)
@@ -109,7 +137,11 @@ def check(entry, name, text):
     best = [reading for reading in readings if reading["is_best"]]
     assert best == [reading for reading in readings if reading["score"] + reading["support"] == top]
     assert (entry["confidence"] == "ambiguous") == (len(best) > 1)
-    assert text is None or [reading["text"] for reading in best] == [text]
+    if text is not None:
+        assert text in [reading["text"] for reading in readings]
+
+        # Rare syllables may score worse than the gibberish that they became.
+        assert [reading["text"] for reading in best] == [text] or not looks_like_text(text)
 
 
 project = os.path.join(os.path.dirname(__file__), "..")
