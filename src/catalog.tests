@@ -23,6 +23,22 @@ test "files that read the same stay apart, each with its own bytes" {
   ]
 }
 
+test "names that only look the same are twins too" {
+  entries = survey.survey([item_at("café"), item_at("cafe\u{301}"), item_at("cafe")], cp949, words)
+  expect arrange(entries).map(row => (row.path, row.has_twin))
+    == [("cafe", false), ("cafe\u{301}", true), ("café", true)]
+}
+
+test "an ambiguous name tells the readings that tie from those that lost" {
+  expect catalog_of([item_at("Ã©")]).lines() == [
+    `ambiguous   ?                       {é|챕}`,
+    `  or        utf-8                   Ã©`,
+    `  tied      utf-8 as latin-1        é`,
+    `  tied      legacy as latin-1       챕`,
+    `  bytes                             $'\xc3\x83\xc2\xa9'`,
+  ]
+}
+
 test "folders that read the same keep their own contents" {
   old_folder = in_cp949("예산")
   items = [

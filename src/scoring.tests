@@ -11,6 +11,7 @@ test "each kind of character has its cost" {
     ("똠", -20),
     ("會議", -28),
     ("★ㅋ", -20),
+    ("のア", -20),
     ("café", -4),
     ("cafe\u{301}", -4),
     ("é", -10),

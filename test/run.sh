@@ -31,6 +31,16 @@ END
 # The table may come from a pipe.
 cat cp949.txt | "$PROGRAM" --table /dev/stdin club | diff out -
 
+# bash finds each file by its `bytes`, whichever byte the name has, even before a hex digit.
+mkdir hostile
+python3 -c '
+for byte in set(range(1, 256)) - {ord("/")}:
+    open(b"hostile/\xff" + bytes([byte]) + b"a", "w").close()
+'
+"$PROGRAM" --table cp949.txt hostile | sed -n 's/^  bytes */rm /p' > remove.sh
+(cd hostile && bash -e ../remove.sh)
+rmdir hostile
+
 # A catalog that couldn't be written isn't a success.
 code=0
 "$PROGRAM" --table cp949.txt club > /dev/full 2> err || code=$?
