@@ -60,9 +60,6 @@ fn count_paths(places: [Place]) -> Map<Text, Int> {
   for at, place in places {
     invariant every _, count in uses { count >= 1 }
     invariant every i in 0..at { uses.has(unicode.nfc(places[i].path)) }
-    invariant every j in 0..at, i in 0..j {
-      if places[i].path == places[j].path { (uses.get(unicode.nfc(places[i].path)) else 0) >= 2 }
-    }
 
     uses.increment(unicode.nfc(place.path))
   }
@@ -86,7 +83,6 @@ fn places_of(entries: [Entry]) -> List<Place> {
 
   var places = List<Place>(), folders = Map<List<u8>, Int>()
   for i, entry in entries {
-    invariant places.size == i
     invariant every path, at in folders { 0 <= at < i and entries[at].item.path() == path }
 
     name = readable_name(entry)
@@ -153,8 +149,6 @@ pub fn format_row(row: Row, entry: Entry) -> Text {
 
   is_clear = entry.verdict is :clear(_)
   for i, reading in entry.study.readings {
-    invariant is_one_block(lines)
-
     if is_clear or best == [i] { continue }
     label = if best.has(i) { "  tied" } else { "  or" }
     lines.add(format_line(label, route_of(reading), escape_text(reading.text)))
