@@ -77,6 +77,10 @@ fn load_vocabulary(files: [cli.File]) -> Vocabulary {
 }
 
 fn format_row(row: Row, entries: [Entry], as_json: Bool) -> Text {
+  // The claims below call this too, so they wouldn't notice a row written with the wrong entry.
+  claim if as_json { result == json_lines.format_row(row, entries[row.entry]) }
+  claim if not as_json { result == catalog.format_row(row, entries[row.entry]) }
+
   entry = entries[row.entry]
   if as_json { json_lines.format_row(row, entry) } else { catalog.format_row(row, entry) }
 }

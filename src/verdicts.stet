@@ -97,7 +97,7 @@ pub spec fn is_earned(verdict: Verdict, ratings: [Rating], support: [Support]) -
 }
 
 // The catalogs print what `best` and `confidence` return. So none hides a reading that ties for the
-// most points, shows a worse one as the name, or says "ambiguous" or "clear" of the wrong name.
+// most points, shows a worse one as the name, or prints the wrong confidence.
 pub proof fn fair_verdict_is_told(verdict: Verdict, ratings: [Rating], support: [Support]) {
   require is_fair(verdict, ratings, support)
   claim every reading: Int {
@@ -110,6 +110,10 @@ pub proof fn fair_verdict_is_told(verdict: Verdict, ratings: [Rating], support: 
   claim (verdict.confidence() == "ambiguous") == any second in 0..ratings.size, first in 0..second {
     is_best(ratings, support, first) and is_best(ratings, support, second)
   }
+
+  claim (verdict.confidence() == "likely") == (verdict is :likely(_))
+  claim (verdict.confidence() == "doubtful") == (verdict is :doubtful(_))
+  claim (verdict.confidence() == "unreadable") == ratings.is_empty()
 }
 
 // Returns the reading that's clear with no help from neighbors, if there is one.
