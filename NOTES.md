@@ -5,6 +5,10 @@
   the Mac, and its plain UTF-8 reading as any accented word is. So a short one that came out as
   nothing but Latin letters, such as `ÄçÀè` for 쾅잭, can still be clear as gibberish, with its true
   reading only in the JSON. Mending that would change the scores of names such as a Mac's `café`.
+- **Should a mix of hanja, kana and Hangul score worse?** UTF-8 that was mistaken for the old encoding
+  comes out as such a mix, which can beat a true name that's mostly rare syllables. So `遺り릭` is
+  clear as it stands, with 붪긯 only in the JSON. Real names seldom have such syllables, and the scores
+  have been left as they are.
 
 ## Rules that must always hold
 1. Every reading that I'm offered turns back into my file's exact bytes when its steps are reversed,

@@ -71,21 +71,40 @@ add up to 6 points of support for their encoding, and 3 for a word in common.
 
 The scores favor Korean, so a very short foreign name, such as `ı`, may be taken for Hangul. But
 split accents score well as UTF-8, so a short garbled name from a Mac that has no familiar word and
-looks like a Latin one, such as `ÄçÀè` for 쾅잭, may be called clear as it stands.
+looks like a Latin one, such as `ÄçÀè` for 쾅잭, may be called clear as it stands. So may UTF-8 that
+was mistaken for the old encoding, if half or more of its syllables are rare, as `遺り릭` is for 붪긯.
 
 ## What's proved, and what isn't
 
 **Proved,** for every run that doesn't panic:
-- The survey has one entry for each name that was listed, and the catalog has one row for each entry.
+- Each name that was listed has exactly one row. Unless input is refused or output is lost, each row
+  is printed once, and nothing else goes to standard output.
 - A name's scores don't depend on any other file, and a reading that's clear by those scores is the
   one that's picked. Neighbors never get a reading picked that's 10 points behind another.
-- If several readings share the most points, the verdict is ambiguous and lists just those.
+- Support comes from all of the clear names in the same folder that aren't ASCII, and from no others.
+  Its points are proved too, but cutting a name into words is only tested.
+- Each confidence is given just when the table above says. A name is ambiguous if and only if two or
+  more readings share the most points, and then it shows just those, each once.
+- A row's path is its folder's, and then the reading that was picked, or all that tie. The row's first
+  line begins with its confidence and ends with that path. If the name isn't clear, or another row
+  has the very same path, the row ends with its bytes. That escaping a reading or its bytes keeps
+  their meaning is only tested.
+- The record for `--json` has that path and confidence and every reading, and marks as best just those
+  with the most points. Its other fields, and writing it as JSON, are only tested.
+- No name can forge a line of either catalog, or put an ASCII control character such as ESC in one.
+  Escaping unsafe characters beyond ASCII is only tested.
+- If the listing notes a gap, the run doesn't exit with 0. Noticing a gap, and the message for it, are
+  only tested, on a simulated machine and a real file system.
 - The program makes no call that changes a file.
 
 **Checked on every name:** a reading is reversed and compared with the name's bytes before it's
 offered. It's proved that no reading skips this. That the reversal itself is right is tested,
-against Python's codecs on about 40,000 garbled and random names.
+against Python's codecs on about 70,000 garbled and random names, with every kind of garbling above.
 
-**Only tested:** listing the archive and reporting its gaps, reading the table, finding the true
-reading (with or without split accents), the scores and the neighbors' support, and printing the
-rows, which includes escaping characters that a terminal would act on.
+**Only tested,** besides:
+- Listing the archive, reading the table, the scores, and finding the true reading (with or without
+  split accents).
+- That different texts stay different once they're escaped, on every character and on drawn texts,
+  and that bash finds a file by its `bytes`.
+- The order of the rows, their routes, their `or` and `tied` lines, and showing `bytes` for paths that
+  only look the same, as `café` does with and without a split accent.
