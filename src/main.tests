@@ -1,5 +1,7 @@
 // These tests run the real main on a simulated machine.
 import file_details
+import io
+import sim
 import unicode
 import server/scenarios { CommandResult, main_host, run_command, start_command, write_file }
 import ./samples { in_cp949, table_file }
@@ -165,6 +167,19 @@ test "every gap is reported, and JSON has a line for each name that was listed" 
       `namesurvey: couldn't list all of $'a': access is denied`,
       `namesurvey: couldn't list all of $'b\x1b[2J\x0a': access is denied`,
     ]
+  })
+}
+
+test "a folder that's renamed during the survey isn't left out in silence" with scenarios {
+  with_archive([concat(["a/1"]), concat(["z/2"])], () => {
+    (result, _) = sim.pause_at_file_operation(
+      each(1..=40),
+      1m,
+      () => run_command("-t cp949 club"),
+      _ => io.rename("club/z", "club/y"),
+    )
+
+    expect result.stdout.contains("/2\n") or result.exit_code == 1
   })
 }
 
