@@ -183,6 +183,45 @@ test "a folder that's renamed during the survey isn't left out in silence" with 
   })
 }
 
+// More file operations than a survey of the archive below takes.
+const last_operation = 60
+
+// The archive's paths, as the catalog writes those that are plain ASCII.
+fn paths_on_disk() -> List<Text> {
+  io.walk("club", _ => true).map(entry => {
+    if entry.stat.kind is :folder { "{entry.name}/" } else { entry.name }
+  })
+}
+
+test "whatever moves and whenever, a survey that succeeds has every file" with scenarios {
+  with_archive(["a/1", "m/2", "m/n/3", "z/4"].map(path => concat([path])), () => {
+    // A file or a folder goes to a place that the walk reaches earlier, or to one that's later.
+    from = each("m/2", "m/n", "m")
+    to = each("a/moved", "b", "y", "z/moved")
+    operation = each(1..=last_operation)
+
+    before = paths_on_disk()
+    club = io.Folder.open_to_edit("club")
+    (result, moved) = sim.pause_at_file_operation(
+      operation,
+      1m,
+      () => run_command("-t cp949 club"),
+      _ => club.rename(from, to),
+    )
+
+    // So no operation was left out, and an archive that holds still is a success.
+    if operation == last_operation { expect moved is none and result.exit_code == 0 }
+
+    listed = Set.of(result.stdout.lines().map(line => line.cut_last(' ').1 else ""))
+    if result.exit_code == 0 {
+      expect [before, paths_on_disk()].any(paths => paths.all(path => listed.has(path)))
+    } else {
+      expect result.exit_code == 1
+      expect result.stderr.starts_with("namesurvey: couldn't list all of ")
+    }
+  })
+}
+
 test "bad input is refused before anything is printed" with scenarios {
   (arguments, message) = each(
     ("-t cp949 nowhere", `"nowhere": no such file or folder`),
