@@ -25,6 +25,9 @@
 ## Other rules
 - Folders, links, pipes and hidden files are all cataloged, and each name of a hard-linked file is.
   No link is followed, except the folder on the command line. Mounted disks are entered.
+- The archive is listed twice, and the catalog is of the first listing. A name that only the second
+  has, because it was moved or added meanwhile, is reported as not listed, and the run exits with 1.
+  A name that has gone meanwhile may still be in the catalog.
 - Entries are sorted by readable name, in code point order, with a folder's contents after it.
 - A confidence is about the last name in a path. Each folder above has its own entry.
 - Only siblings that are clear and aren't plain ASCII are evidence. A parent folder's name isn't.

@@ -17,11 +17,32 @@ pub data Gap { path: List<u8>, reason: FsError }
 // Each folder in `items` comes before all that it holds.
 pub data Listing { items: List<Item> = [], gaps: List<Gap> = [] }
 
-// Lists everything below `top`, which may itself be a link. The walk goes by open folder handles,
-// so it follows no other link, opens no file, and reaches paths that are longer than PATH_MAX.
+// Lists everything below `top`, which may itself be a link.
 pub fn list(top: Path) -> Listing {
+  folder = io.Folder.open_to_read(top)
+  var listing = walk(folder)
+
+  // A walk can't tell that it has missed a name that moved meanwhile, but the next one finds it.
+  missed = missed_names(listing.items, walk(folder).items)
+  listing.gaps.append(missed)
+  listing
+}
+
+// Returns a gap for each later item that the listed ones lack. A folder's covers its contents.
+fn missed_names(listed: [Item], later: [Item]) -> List<Gap> {
+  paths = Set.of(listed.map(item => item.path()))
+  later
+    .filter(
+      item => not paths.has(item.path()) and (item.folder.is_empty() or paths.has(item.folder))
+    )
+    .map(item => Gap { path: item.path(), reason: :changed })
+}
+
+// The walk goes by open folder handles, so it follows no link, opens no file, and reaches paths
+// that are longer than PATH_MAX.
+fn walk(top: io.Folder) -> Listing {
   var listing = Listing {}, folders = Set<List<u8>>()
-  file_trees.walk_in(io.Folder.open_to_read(top), entry => {
+  file_trees.walk_in(top, entry => {
     path = entry.relative_path
     match entry.event {
       :found(kind) => {
@@ -53,4 +74,11 @@ pub fn item_at(path: [u8], kind: FileKind = :file) -> Item {
 test "an item keeps its path" {
   path = each("a", "a/b", "a/b/c")
   expect item_at(path).path() == path.bytes
+}
+
+test "a name that only the later walk found is a gap, and a missed folder is just one" {
+  listed = ["a", "a/1", "gone"].map(path => item_at(path))
+  later = ["a", "a/1", "a/2", "b", "b/c", "b/c/3"].map(path => item_at(path))
+  expect missed_names(listed, later)
+    == ["a/2", "b"].map(path => Gap { path: path.bytes, reason: :changed })
 }
