@@ -31,6 +31,10 @@ test "each kind of garbling is clear in an ordinary name" {
   expect outcome([name]) == "clear 회의록.hwp"
 }
 
+test "a name in keyboard letters is joined after a Mac has split the rest of it" {
+  expect outcome([utf8(unicode.nfd("ㅎㅏㄱㅅㅐㅇ 회의록.hwp"))]) == "clear 학생 회의록.hwp"
+}
+
 test "familiar words show that valid UTF-8 is really the old encoding" {
   expect in_cp949("치킨") == "ġŲ".bytes
   expect outcome([in_cp949("치킨")]) == "clear 치킨"
