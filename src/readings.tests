@@ -94,6 +94,27 @@ test "however a name was garbled, the original is offered" (
   expect texts(name).has(reading.text)
 }
 
+// This doesn't garble by Reading.restore, which only knows the mixes that the program undoes.
+test "the original is offered whichever way each of its parts was split" (
+  parts: List<(Piece, Alphabet?)>,
+  is_converted_twice: Bool,
+) {
+  spelled = parts
+    .map(((piece, alphabet)) => {
+      if alphabet is some(letters) {
+        hangul.split(piece.text, Joining { alphabet: letters })
+      } else {
+        piece.text
+      }
+    })
+    .join("")
+
+  name = if is_converted_twice { Text.from_latin1(spelled) } else { spelled }
+  meant = parts.map(((piece, _)) => piece.text).join("")
+  expect texts(name).has(meant)
+  expect texts(unicode.nfd(name)).has(meant)
+}
+
 test "valid UTF-8 always has a reading, and no bytes cause a panic" (name: List<u8>) {
   expect texts(name).size > 0 or name.utf8() is none
 }
