@@ -35,7 +35,10 @@
 - A name's `mac` readings follow its others. As evidence and for support, they count as they would
   have before the Mac.
 - Both Mac-style letters and keyboard letters (ㅎㅏㄱ) are joined, even in a name that's only partly
-  split. Keyboard letters aren't joined if that would leave a vowel over, as in ㅋㅋㅠㅠ.
+  split, or that has both. Keyboard letters aren't joined if that would leave a vowel over, as in
+  ㅋㅋㅠㅠ.
+- In JSON, a name with both kinds is `"split_into":"standalone"`, and `also_conjoining` has the
+  positions of its Mac-style syllables. Other readings leave that field out.
 - A reading doesn't look like text if half or more of its characters beyond ASCII are rare or
   unprintable. It's then never clear or likely, even if it's the only one.
 - Bytes below 0x80 are ASCII whatever the table says, unless they end a two-byte code.

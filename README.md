@@ -99,7 +99,7 @@ was mistaken for the old encoding, if half or more of its syllables are rare, as
 
 **Checked on every name:** a reading is reversed and compared with the name's bytes before it's
 offered. It's proved that no reading skips this. That the reversal itself is right is tested,
-against Python's codecs on about 70,000 garbled and random names, with every kind of garbling above.
+against Python's codecs on about 85,000 garbled and random names, with every kind of garbling above.
 
 **Only tested,** besides:
 - Listing the archive, reading the table, the scores, and finding the true reading (with or without

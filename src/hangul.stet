@@ -36,16 +36,29 @@ fn Alphabet.letters(self) -> read Letters {
 fn char_at(code_point: Int) -> Char { Char.of(u32(code_point)) else panic("Hangul has no gaps") }
 
 // What it takes to undo a join. A split name that someone added to later has whole syllables too,
-// and `already_whole` has their positions among the characters of the joined text.
-pub data Joining { alphabet: Alphabet, already_whole: List<Int> = [] }
+// and `already_whole` has their positions among the characters of the joined text. If such a name
+// is in standalone letters and a Mac splits those syllables, they're in `also_conjoining` instead.
+pub data Joining {
+  alphabet: Alphabet,
+  already_whole: List<Int> = [],
+  also_conjoining: List<Int> = [],
+}
 
-// Returns none if there's nothing to join.
+// Returns none if there's nothing in that alphabet to join.
 pub fn join(text: Str, alphabet: Alphabet) -> (Text, Joining)? {
   letters = alphabet.letters()
   chars = text.char_list()
-  var joined = List<Char>(), joining = Joining { alphabet }, at = 0
+  var joined = List<Char>(), joining = Joining { alphabet }, at = 0, has_joined = false
   while at < chars.size {
     if letters.leading_syllable(chars[at..]) is some((syllable, size)) {
+      has_joined = true
+      joined.push(syllable)
+      at += size
+      continue
+    }
+
+    if conjoining_letters.leading_syllable(chars[at..]) is some((syllable, size)) {
+      joining.also_conjoining.push(joined.size)
       joined.push(syllable)
       at += size
       continue
@@ -59,7 +72,7 @@ pub fn join(text: Str, alphabet: Alphabet) -> (Text, Joining)? {
     at += 1
   }
 
-  if joined.size == chars.size { none } else { (Text.from_chars(joined), joining) }
+  if has_joined { (Text.from_chars(joined), joining) } else { none }
 }
 
 // Returns the syllable that `chars` begins by spelling, and how many letters it takes.
@@ -85,7 +98,6 @@ fn Letters.open_syllable(self, chars: [Char]) -> Int? {
 }
 
 pub fn split(text: Str, joining: Joining) -> Text {
-  letters = joining.alphabet.letters()
   var spelled = ""
   for position, char in text.char_list() {
     if not is_syllable(char) or joining.already_whole.has(position) {
@@ -93,6 +105,13 @@ pub fn split(text: Str, joining: Joining) -> Text {
       continue
     }
 
+    alphabet = if joining.also_conjoining.has(position) {
+      Alphabet.conjoining
+    } else {
+      joining.alphabet
+    }
+
+    letters = alphabet.letters()
     number = Int(char) - first_syllable
     spelled.push_char(letters.initials[number / (vowel_count * ending_count)])
     spelled.push_char(letters.vowels[number / ending_count % vowel_count])

@@ -31,6 +31,7 @@ test "syllables that were already whole stay whole" {
 }
 
 expect join("학생회.hwp", :conjoining) is none
+expect join(unicode.nfd("학생회.hwp"), :standalone) is none
 expect join("ㅋㅋㅠㅠ", :standalone) is none
 
 table Piece         | char: Char {

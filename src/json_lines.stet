@@ -23,6 +23,7 @@ data JsonReading is Json {
   mistaken_for: Text?,
   split_into: Text?,
   already_whole: List<Int>?,
+  also_conjoining: List<Int>?,
   accents_split: Bool?,
 }
 
@@ -55,6 +56,7 @@ fn describe_entry(row: Row, entry: Entry) -> JsonEntry {
 
 fn describe_reading(entry: Entry, position: Int) -> JsonReading {
   reading = entry.study.readings[position]
+  also_conjoining = reading.joining?.also_conjoining else []
   JsonReading {
     text: reading.text,
     is_best: entry.verdict.best().has(position),
@@ -64,6 +66,7 @@ fn describe_reading(entry: Entry, position: Int) -> JsonReading {
     mistaken_for: reading.mistaken_for?.label,
     split_into: reading.joining?.alphabet.name,
     already_whole: reading.joining?.already_whole,
+    also_conjoining: if also_conjoining.is_empty() { none } else { also_conjoining },
     accents_split: if reading.accents_split { true } else { none },
   }
 }

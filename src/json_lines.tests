@@ -19,7 +19,9 @@ test "a line has every reading, with its steps and its points" {
 }
 
 test "a joined reading says how to split it again" {
-  expect line_for("ㅎㅚ의").contains(`"split_into":"standalone","already_whole":[1]`)
+  expect line_for("ㅎㅚ의").contains(`"split_into":"standalone","already_whole":[1]}`)
+  expect line_for("ㅎㅚ\u{110b}\u{1174}록")
+    .contains(`"split_into":"standalone","already_whole":[2],"also_conjoining":[1]}`)
 }
 
 test "only a reading from before a Mac says that its accents were split" {

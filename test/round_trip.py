@@ -13,7 +13,7 @@ import sys
 import unicodedata
 import urllib.parse
 
-FOLDERS = int(os.environ.get("FOLDERS", 840))
+FOLDERS = int(os.environ.get("FOLDERS", 1008))
 FILES_IN_FOLDER = 100
 MISTAKEN_FOR_LEGACY = 2000
 DEPTH = 300
@@ -29,6 +29,7 @@ SOURCES = [
     {"encoding": "utf-8", "split_into": "conjoining"},
     {"encoding": "utf-8", "split_into": "standalone"},
     {"encoding": "legacy", "split_into": "standalone"},
+    {"encoding": "utf-8", "split_into": "standalone", "also_conjoining": range(2, 255)},
 ]
 ROUTES = SOURCES + [
     {**source, "mistaken_for": mistake, "accents_split": accents_split}
@@ -52,14 +53,17 @@ def split(syllable, alphabet):
     return "".join(unicodedata.lookup(f"HANGUL LETTER {name}") for name in names)
 
 
-def garble(
-    text, encoding, mistaken_for=None, split_into=None, already_whole=(), accents_split=False, **_
-):
-    if split_into:
-        text = "".join(
-            split(char, split_into) if "가" <= char <= "힣" and at not in already_whole else char
-            for at, char in enumerate(text)
-        )
+def spell(text, split_into=None, already_whole=(), also_conjoining=(), **_):
+    return "".join(
+        split(char, "conjoining" if at in also_conjoining else split_into)
+        if split_into and "가" <= char <= "힣" and at not in already_whole
+        else char
+        for at, char in enumerate(text)
+    )
+
+
+def garble(text, encoding, mistaken_for=None, accents_split=False, **joining):
+    text = spell(text, **joining)
     data = text.encode(CODECS[encoding])
     if mistaken_for:
         data = misread(data, mistaken_for).encode()
