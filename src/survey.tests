@@ -40,6 +40,14 @@ test "familiar words show that valid UTF-8 is really the old encoding" {
   expect outcome([in_cp949("치킨")]) == "clear 치킨"
 }
 
+// CP949 has a hanja once for each way to say it, and Unicode normalizes the repeats to the first.
+test "a listed word settles a name, even if its hanja is a repeat" {
+  legacy = mapping.parse("0xD2A9 0xF92A")
+  var listed = vocabulary.built_in()
+  listed.learn("\u{f92a}")
+  expect describe(survey([item_at([0xd2, 0xa9])], legacy, listed)[0]) == "clear \u{f92a}"
+}
+
 // é in UTF-8 and 챕 in CP949 are the same two bytes, and score the same.
 test "siblings settle a tie either way, and it stays if they're absent or divided" {
   name = utf8("é")
