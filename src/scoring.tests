@@ -43,6 +43,30 @@ test "a word that the user adds scores as a familiar one" {
   expect rate(Reading { text: "똠얌꿍", encoding: :utf8 }, words).score == -9
 }
 
+// Some of these are the same in every normal form, and the rest change in each way that there is.
+table Piece      | text: Str {
+  syllable       | "똠"
+  keyboard       | "ㅋ"
+  hanja          | "\u{674e}"
+  repeated_hanja | "\u{f9e1}"
+  angstrom       | "\u{212b}"
+  accent         | "é"
+  split_accent   | "e\u{301}"
+  always_split   | "\u{958}"
+  letter         | "a"
+}
+
+test "any word that's copied from a name is familiar in that name" (pieces: List<Piece>) {
+  text = pieces.map(piece => piece.text).join("")
+  var words = vocabulary.built_in()
+  words.learn(text)
+
+  // Each character beyond ASCII costs 3, and a syllable 4 more after a small letter.
+  beyond_ascii = text.char_list().count(char => Int(char) >= 0x80)
+  expect rate(Reading { text, encoding: :utf8 }, words).score
+    == -3 * beyond_ascii - 4 * text.count("a똠")
+}
+
 test "a reading that's half odd characters doesn't look like text" {
   expect rate_text(each("", "a.txt", "똠방각하")).looks_like_text
   expect not rate_text(each("똠.txt", "똠방", "╟╨╗²")).looks_like_text
