@@ -39,6 +39,8 @@
   ㅋㅋㅠㅠ.
 - In JSON, a name with both kinds is `"split_into":"standalone"`, and `also_conjoining` has the
   positions of its Mac-style syllables. Other readings leave that field out.
+- A word of `--words` counts as it's written and in Unicode's composed form, but never with Mac-style
+  letters. A `#` there begins a comment.
 - A reading doesn't look like text if half or more of its characters beyond ASCII are rare or
   unprintable. It's then never clear or likely, even if it's the only one.
 - Bytes below 0x80 are ASCII whatever the table says, unless they end a two-byte code.

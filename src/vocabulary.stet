@@ -1,7 +1,8 @@
 // The words that are likely in a student council's filenames.
 import unicode
+import ./hangul
 
-// `words` files each word under its first character, and `chars` has every character in any word.
+// `words` files each word under its first character, and `chars` has the words' characters.
 pub type Vocabulary { words: Map<Char, List<List<Char>>> = Map(), chars: Set<Char> = Set() }
 
 const built_in_words: [u8] = embed "words.txt"
@@ -14,15 +15,25 @@ pub fn built_in() -> Vocabulary {
 
 // Adds the words of a file. White space separates them, and # begins a comment.
 pub fn Vocabulary.learn(edit self, file: Str) {
-  // A list that was written on a Mac may have split letters itself.
-  composed = unicode.nfc(file.trim_prefix("\u{feff}"))
-  for line in composed.lines() {
+  for line in file.trim_prefix("\u{feff}").lines() {
     for word in unicode.words(line.cut('#').0) {
-      chars = word.char_list()
-      @chars.extend(chars)
-      @words.get_or_insert(chars[0], []).push(chars)
+      // A list that was written on a Mac may have split letters and accents itself.
+      composed = unicode.nfc(word)
+      @add(composed)
+
+      // Readings aren't normalized, so a word counts as it's written too, once it has syllables.
+      written = if hangul.join(word, :conjoining) is some((joined, _)) { joined } else { word }
+      if written != composed { @add(written) }
     }
   }
+}
+
+fn Vocabulary.add(edit self, word: Str) {
+  chars = word.char_list()
+  @words.get_or_insert(chars[0], []).push(chars)
+
+  // A split accent says nothing without its letter.
+  @chars.extend(chars.filter(char => char is not '\u{300}'..='\u{36f}'))
 }
 
 pub fn Vocabulary.has_char(self, char: Char) -> Bool { @chars.has(char) }
@@ -49,4 +60,10 @@ test "a file's words are learned, and its comments aren't" {
   vocabulary.learn("\u{feff}풍물 {unicode.nfd("한울")}\r\n\n# 주석\n")
   expect vocabulary.longest_word(each("풍물", "한울").char_list()) == 2
   expect vocabulary.has_char('물') and not vocabulary.has_char('주')
+}
+
+test "a list from a Mac makes no split letter or accent familiar by itself" {
+  var vocabulary = Vocabulary {}
+  vocabulary.learn(unicode.nfd("한울 café"))
+  expect vocabulary.has_char('é') and not vocabulary.has_char(each('\u{1112}', '\u{301}'))
 }
