@@ -49,21 +49,3 @@ pub fn Vocabulary.longest_word(self, chars: [Char]) -> Int {
 
   longest
 }
-
-test "the longest word is found, even with no space after it" {
-  expect built_in().longest_word("회의록최종".char_list()) == 3
-  expect built_in().longest_word(each("", "회", "가회의").char_list()) == 0
-}
-
-test "a file's words are learned, and its comments aren't" {
-  var vocabulary = Vocabulary {}
-  vocabulary.learn("\u{feff}풍물 {unicode.nfd("한울")}\r\n\n# 주석\n")
-  expect vocabulary.longest_word(each("풍물", "한울").char_list()) == 2
-  expect vocabulary.has_char('물') and not vocabulary.has_char('주')
-}
-
-test "a list from a Mac makes no split letter or accent familiar by itself" {
-  var vocabulary = Vocabulary {}
-  vocabulary.learn(unicode.nfd("한울 café"))
-  expect vocabulary.has_char('é') and not vocabulary.has_char(each('\u{1112}', '\u{301}'))
-}

@@ -46,3 +46,6 @@ os.mkdir("empty")
 rng = random.Random(949)
 
 check("members", lambda: rng.choice("김김김이이박최정") + syllables(2))
+check("same start", lambda: "총학생회" + syllables(2))
+check("many sizes", lambda: "회" + syllables(rng.randint(1, 12)))
+check("repeats", lambda: rng.choice(["회의", "회의록", "회계"]))
