@@ -2,8 +2,13 @@
 import unicode
 import ./hangul
 
-// `words` files each word under its first character, and `chars` has the words' characters.
-pub type Vocabulary { words: Map<Char, List<List<Char>>> = Map(), chars: Set<Char> = Set() }
+// `sizes` has the sizes of the words that begin with each character, so that finding a word takes
+// no longer in a long list. `chars` has the words' characters.
+pub type Vocabulary {
+  words: Set<List<Char>> = Set(),
+  sizes: Map<Char, List<Size>> = Map(),
+  chars: Set<Char> = Set(),
+}
 
 const built_in_words: [u8] = embed "words.txt"
 
@@ -18,19 +23,18 @@ pub fn Vocabulary.learn(edit self, file: Str) {
   for line in file.trim_prefix("\u{feff}").lines() {
     for word in unicode.words(line.cut('#').0) {
       // A list that was written on a Mac may have split letters and accents itself.
-      composed = unicode.nfc(word)
-      @add(composed)
+      @add(unicode.nfc(word))
 
       // Readings aren't normalized, so a word counts as it's written too, once it has syllables.
-      written = if hangul.join(word, :conjoining) is some((joined, _)) { joined } else { word }
-      if written != composed { @add(written) }
+      @add(if hangul.join(word, :conjoining) is some((joined, _)) { joined } else { word })
     }
   }
 }
 
 fn Vocabulary.add(edit self, word: Str) {
   chars = word.char_list()
-  @words.get_or_insert(chars[0], []).push(chars)
+  @words.add(chars)
+  @sizes.get_or_insert(chars[0], []).push_unique(chars.size)
 
   // A split accent says nothing without its letter.
   @chars.extend(chars.filter(char => char is not '\u{300}'..='\u{36f}'))
@@ -41,10 +45,10 @@ pub fn Vocabulary.has_char(self, char: Char) -> Bool { @chars.has(char) }
 // Returns how many characters the longest word at the start of `chars` has, or 0 if there's none.
 // Korean filenames often leave out spaces, so a word counts whatever comes after it.
 pub fn Vocabulary.longest_word(self, chars: [Char]) -> Int {
-  words = @words.get(chars.first() else return 0) else return 0
+  sizes = @sizes.get(chars.first() else return 0) else return 0
   var longest = 0
-  for word in words {
-    if chars.first_items(word.size) == word { longest = max(longest, word.size) }
+  for size in sizes {
+    if longest < size <= chars.size and @words.has(chars[..size]) { longest = size }
   }
 
   longest
