@@ -1,10 +1,25 @@
 # Notes
 
 ## Open questions
-- **Should split accents score worse as UTF-8?** A garbled name from a Mac is scored as it was before
-  the Mac, and its plain UTF-8 reading as any accented word is. So a short one that came out as
-  nothing but Latin letters, such as `ÄçÀè` for 쾅잭, can still be clear as gibberish, with its true
-  reading only in the JSON. Mending that would change the scores of names such as a Mac's `café`.
+- **Should split accents score worse as UTF-8?** You asked that readings keep their scores, so a short
+  garbled name from a Mac that came out as nothing but Latin letters can be clear as gibberish, with
+  its true reading only in the JSON. That includes ordinary people: `ÇãÈñ.jpg` is 허희. Of 2,921 drawn
+  personal names on that route, 4 were clear as gibberish, and 23 more didn't get their true reading
+  picked. Scoring a name as if its accents were whole would mend this example and leave `café` at the
+  same score, but would change other accented names from a Mac.
+- **Should gibberish with no true reading still be clear?** A lone reading is clear if it looks like
+  text, and runs of accented letters or hanja do. Of 2,000 names made of familiar words, these were
+  clear as gibberish: 1,800 when `_최종` was added after the garbling (`È¸ÀÇ·Ï_최종.hwp`), 1,674 when
+  they were cut inside a character and then garbled (`ÇÐ»ýÈ`), and 65 when UTF-8 was just cut
+  (`議곗궗 異붽`). So were nearly half of those on a route that you said needn't be recovered, mistaken
+  for the old encoding and then on a Mac (`寃곗궛.hwp` for 결산). Counting such runs as odd would make
+  them doubtful, along with some real names in hanja.
+- **Should common signs count as everyday symbols?** ©, £ and ® score as rare, and their UTF-8 is a
+  syllable in CP949. So an intact `© 2009.jpg` is clear as `짤 2009.jpg`, whatever is beside it. Scoring
+  them better would help Latin-1 gibberish too, which is full of them.
+- **When are keyboard letters meant as letters?** The face in `사진ㅇㅡㅇ` is joined, so it's clear as
+  `사진응`, while one ㅠㅠ keeps all of `ㅎㅚㅇㅢㄹㅗㄱㅠㅠ` unjoined and clear. Deciding for each run of
+  letters, or never calling such a name clear without a familiar word, are the alternatives.
 - **Should a mix of hanja, kana and Hangul score worse?** UTF-8 that was mistaken for the old encoding
   comes out as such a mix, which can beat a true name that's mostly rare syllables. So `遺り릭` is
   clear as it stands, with 붪긯 only in the JSON. Real names seldom have such syllables, and the scores

@@ -42,8 +42,9 @@ same as another's, `bytes` gives its path below the archive's top, ready to past
 | `-w`, `--words FILE` | More familiar words, such as your clubs and members, in UTF-8 with white space between them. May be repeated. src/words.txt has those that are built in. |
 | `--json` | Prints a JSON object to a line, with the percent-encoded `raw_path` and every reading's steps, `score` and `support`. Only a `mac` reading has `"accents_split":true`. |
 
-It exits with 0 for a whole catalog, 1 if part of the archive couldn't be listed, 2 for bad input
-and 3 if output was lost. It keeps the catalog in memory: 780,000 names took 5 s and 750 MB.
+It exits with 0 for a whole catalog, 1 if part of the archive couldn't be listed or was missed
+because it moved during the survey, 2 for bad input and 3 if output was lost. It keeps the catalog in
+memory: 780,000 names took 5 s and 670 MB.
 
 ## How it decides
 
@@ -54,8 +55,11 @@ writes as `legacy as latin-1`. In each result, it tries joining `split` letters 
 A Mac splits accented letters too, so that È becomes E and U+0300. If a name was mistaken for
 Latin-1, Windows-1252 or CP437 and then had all of its accents split, it gets the converted-twice
 readings that it had before, with the same scores. Their routes end in `mac`, as in
-`legacy as latin-1, mac`. A name isn't recovered if only some of its accents are split, or if it was
-mistaken for the old encoding before it reached a Mac. **Such gibberish may be called clear.**
+`legacy as latin-1, mac`.
+
+A name isn't recovered if only some of its accents are split, if it was mistaken for the old encoding
+before it reached a Mac, if Korean was added to it after it was garbled, or if it has lost bytes.
+**Such gibberish may be called clear,** and often is.
 
 A reading loses points for each character beyond ASCII: 3 in a familiar word, 10 for an everyday
 syllable, 20 for a rare one, and so on (src/scoring.stet). The clear names in the same folder then
@@ -67,24 +71,29 @@ add up to 6 points of support for their encoding, and 3 for a word in common.
 | `likely` | It looks like text, the neighbors favor it, and with them it leads by 3. |
 | `doubtful` | It has the most points, but is neither of those. |
 | `ambiguous` | The best readings tie, even with the neighbors. All are shown, as `{a\|b}`. |
-| `unreadable` | No reading gives back the bytes, as when a name was cut inside a character. |
+| `unreadable` | No reading gives back the bytes, as with most names that were cut inside a character. |
 
-The scores favor Korean, so a very short foreign name, such as `ı`, may be taken for Hangul. But
-split accents score well as UTF-8, so a short garbled name from a Mac that has no familiar word and
-looks like a Latin one, such as `ÄçÀè` for 쾅잭, may be called clear as it stands. So may UTF-8 that
-was mistaken for the old encoding, if half or more of its syllables are rare, as `遺り릭` is for 붪긯.
+The scores can also make a wrong reading clear, with the true one only in the JSON:
+- They favor Korean, so a lone foreign letter or sign may be taken for Hangul, as in `© 2009.jpg`,
+  and a face such as ㅇㅡㅇ for a split syllable.
+- Split accents score well as UTF-8, so a short garbled name from a Mac that has no familiar word may
+  pass for a Latin one, as `ÇãÈñ` does for 허희.
+- UTF-8 that was mistaken for the old encoding may be left as it is if half or more of its syllables
+  are rare, as `遺り릭` is for 붪긯.
 
 ## What's proved, and what isn't
 
 **Proved,** for every run that doesn't panic:
-- Each name that was listed has exactly one row. Unless input is refused or output is lost, each row
-  is printed once, and nothing else goes to standard output.
+- Each name that was listed has exactly one row. A survey that ends with 0 or 1 has printed each row
+  once, and nothing else on standard output. That good input is surveyed, with your table and words,
+  is only tested.
 - A name's scores don't depend on any other file, and a reading that's clear by those scores is the
   one that's picked. Neighbors never get a reading picked that's 10 points behind another.
 - Support comes from all of the clear names in the same folder that aren't ASCII, and from no others.
   Its points are proved too, but cutting a name into words is only tested.
-- Each confidence is given just when the table above says. A name is ambiguous if and only if two or
-  more readings share the most points, and then it shows just those, each once.
+- Given the readings that were found and their scores, each confidence is given just when the table
+  above says. A name is ambiguous if and only if two or more readings share the most points, and then
+  it shows just those, each once.
 - A row's path is its folder's, and then the reading that was picked, or all that tie. The row's first
   line begins with its confidence and ends with that path. If the name isn't clear, or another row
   has the very same path, the row ends with its bytes. That escaping a reading or its bytes keeps
@@ -94,7 +103,8 @@ was mistaken for the old encoding, if half or more of its syllables are rare, as
 - No name can forge a line of either catalog, or put an ASCII control character such as ESC in one.
   Escaping unsafe characters beyond ASCII is only tested.
 - If the listing notes a gap, the run doesn't exit with 0. Noticing a gap, and the message for it, are
-  only tested, on a simulated machine and a real file system.
+  only tested: locked folders on a simulated machine and a real file system, and a move during the
+  survey on the simulated one.
 - The program makes no call that changes a file.
 
 **Checked on every name:** a reading is reversed and compared with the name's bytes before it's
@@ -102,8 +112,8 @@ offered. It's proved that no reading skips this. That the reversal itself is rig
 against Python's codecs on about 85,000 garbled and random names, with every kind of garbling above.
 
 **Only tested,** besides:
-- Listing the archive, reading the table, the scores, and finding the true reading (with or without
-  split accents).
+- Listing the archive, reading the table and the words, the scores and what looks like text, and
+  finding the true reading (with or without split accents).
 - That different texts stay different once they're escaped, on every character and on drawn texts,
   and that bash finds a file by its `bytes`.
 - The order of the rows, their routes, their `or` and `tied` lines, and showing `bytes` for paths that
