@@ -43,7 +43,9 @@ const small_table = """
   0xBFAC 0xC5F0
   0xBFB9 0xC608
   0xC0C7 0xC758
+  0xC1BE 0xC885
   0xC3A5 0xCC45
+  0xC3D6 0xCD5C
   0xC5CD 0xD130
   0xC6F7 0xD3EC
   0xC7D0 0xD559
@@ -125,6 +127,53 @@ test "a Mac's names that were never garbled stay clear as UTF-8" with scenarios 
       "clear       legacy as latin-1, mac  회의록.hwp",
     ],
   )
+}
+
+test "a garbled name that someone added Korean to is doubtful" with scenarios {
+  expect_catalog(
+    [concat(["È¸ÀÇ·Ï_최종.hwp"])],
+    [
+      `doubtful    utf-8                   È¸ÀÇ·Ï_최종.hwp`,
+      `  bytes                             $'\xc3\x88\xc2\xb8\xc3\x80\xc3\x87\xc2\xb7\xc3\x8f_\xec\xb5\x9c\xec\xa2\x85.hwp'`,
+    ],
+  )
+}
+
+test "a name that was cut and then garbled is doubtful, even among UTF-8 names" with scenarios {
+  expect_catalog(["ÇÐ»ýÈ.hwp", "예산안.xls", "회의록.hwp"].map(path => concat([path])), [
+    `doubtful    utf-8                   ÇÐ»ýÈ.hwp`,
+    `  bytes                             $'\xc3\x87\xc3\x90\xc2\xbb\xc3\xbd\xc3\x88.hwp'`,
+    `clear       utf-8                   예산안.xls`,
+    `clear       utf-8                   회의록.hwp`,
+  ])
+}
+
+test "three Western characters are gibberish, but two or a row of symbols aren't" with scenarios {
+  expect_catalog(
+    ["ìƒˆí„°_최종.zip", "È¸À.hwp", "größe.txt", "■■■ 예산안.xls"].map(path => concat([path])),
+    [
+      `clear       utf-8                   größe.txt`,
+      `doubtful    utf-8                   È¸À.hwp`,
+      `  bytes                             $'\xc3\x88\xc2\xb8\xc3\x80.hwp'`,
+      `doubtful    utf-8                   ìƒˆí„°_최종.zip`,
+      `  bytes                             $'\xc3\xac\xc6\x92\xcb\x86\xc3\xad\xe2\x80\x9e\xc2\xb0_\xec\xb5\x9c\xec\xa2\x85.zip'`,
+      `clear       utf-8                   ■■■ 예산안.xls`,
+    ],
+  )
+}
+
+test "a listed word isn't gibberish" with scenarios {
+  with_archive([concat(["ΣΦΩ 회의록.hwp"]), concat(["ΓΘΣ 회의록.hwp"])], () => {
+    write_file("small", small_table)
+    write_file("words", "ΣΦΩ\n")
+    result = run_command("--words words --table small club")
+    expect result.exit_code == 0 and result.stderr == ""
+    expect result.stdout.lines() == [
+      `doubtful    utf-8                   ΓΘΣ 회의록.hwp`,
+      `  bytes                             $'\xce\x93\xce\x98\xce\xa3 \xed\x9a\x8c\xec\x9d\x98\xeb\xa1\x9d.hwp'`,
+      `clear       utf-8                   ΣΦΩ 회의록.hwp`,
+    ]
+  })
 }
 
 test "the user's words can settle a name" with scenarios {
