@@ -46,6 +46,8 @@ pub fn Mapping.encode(self, text: Str) -> List<u8>? {
   bytes
 }
 
+pub fn Mapping.chars_beyond_ascii(self) -> List<Char> { @codes.keys() }
+
 fn Mapping.add(edit self, code: Code, char: Char) {
   @chars[code] = char
   if not @codes.has(char) { @codes[char] = code }

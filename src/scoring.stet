@@ -1,6 +1,7 @@
 // Scores a reading by itself. Each character that isn't ASCII costs more the less likely it is in a
 // Korean filename, roughly in bits, and so does each conversion that the reading supposes.
 import unicode
+import ./code_pages { western_chars }
 import ./hangul
 import ./readings { Reading }
 import ./vocabulary { Vocabulary }
@@ -33,7 +34,27 @@ const everyday_symbols =
 // ASCII are odd.
 pub data Rating { score: Int, looks_like_text: Bool }
 
+// Whether there's a run of three or more Western characters that are in no familiar word, and that
+// aren't all everyday symbols.
+pub spec fn has_gibberish(chars: [Char], vocabulary: Vocabulary) -> Bool {
+  any end in 0..=chars.size, start in 0..end {
+    end - start >= 3
+      and (every at in start..end {
+        western_chars.has(chars[at]) and not is_in_word(chars, at, vocabulary)
+      })
+      and any at in start..end { not everyday_symbols.has(chars[at]) }
+  }
+}
+
+spec fn is_in_word(chars: [Char], at: Int, vocabulary: Vocabulary) -> Bool {
+  any start in 0..chars.size {
+    start <= at < start + vocabulary.longest_word(chars[start..])
+  }
+}
+
 pub fn rate(reading: Reading, vocabulary: Vocabulary) -> Rating {
+  claim if has_gibberish(reading.text.char_list(), vocabulary) { not result.looks_like_text }
+
   chars = reading.text.char_list()
   var cost = cost_of_steps(reading), word_end = 0, beyond_ascii = 0, odd = 0
   for at, char in chars {

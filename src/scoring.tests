@@ -67,6 +67,40 @@ test "any word that's copied from a name is familiar in that name" (pieces: List
     == -3 * beyond_ascii - 4 * text.count("a똠")
 }
 
+test "any three Western characters in a row are gibberish, and no others are" {
+  western = [code_pages.latin_1, code_pages.windows_1252, code_pages.cp437]
+  words = vocabulary.built_in()
+  for code in 0x20..0x2700 {
+    char = Char.of(u32(code)) else panic("these are below the surrogates")
+    is_western = code >= 0x80 and western.any(page => page.encode("{char}") is not none)
+
+    // The word keeps odd characters below half.
+    reading = Reading { text: "회의록 éé{char}", encoding: :utf8 }
+    expect rate(reading, words).looks_like_text == not is_western
+  }
+}
+
+test "a run is broken by any other character, and a row of everyday symbols isn't one" {
+  expect rate_text(
+    each("größe", "éé éé", "éé책éé", "éé★éé", "■■■", "°±²³·…", "■■■ é")
+  ).looks_like_text
+  expect not rate_text(
+    each("ééé", "aéééa", "é■■", "■é■", "■■■■é", "ééé ■■■ 회의록")
+  ).looks_like_text
+}
+
+test "a familiar word is no part of a run, but its letters are elsewhere" {
+  var words = vocabulary.built_in()
+  words.learn("ΣΦΩ")
+  (text, looks_like_text) =
+    each(("ΣΦΩ", true), ("ééΣΦΩéé", true), ("ΣΦΩ■■■", true), ("ΩΦΣ", false), ("ΣΦΩééé", false))
+  expect rate(Reading { text, encoding: :utf8 }, words).looks_like_text == looks_like_text
+}
+
+test "a run takes no points from a reading" {
+  expect rate_text("éééé").score == 4 * rate_text("é").score
+}
+
 test "a reading that's half odd characters doesn't look like text" {
   expect rate_text(each("", "a.txt", "똠방각하")).looks_like_text
   expect not rate_text(each("똠.txt", "똠방", "╟╨╗²")).looks_like_text

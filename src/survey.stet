@@ -3,7 +3,7 @@ import ./archive { Item }
 import ./mapping { Mapping }
 import ./neighbors { Evidence, support_from }
 import ./readings { Reading, readings_of }
-import ./scoring { Rating, rate }
+import ./scoring { Rating, has_gibberish, rate }
 import ./verdicts { Support, Verdict, is_fair }
 import ./vocabulary { Vocabulary }
 
@@ -25,6 +25,9 @@ pub type Entry {
 
 pub fn study_alone(name: [u8], legacy: Mapping, vocabulary: Vocabulary) -> Study {
   claim every reading in result.readings { reading.restore(legacy) == name }
+  claim every i, reading in result.readings {
+    if has_gibberish(reading.text.char_list(), vocabulary) { not result.ratings[i].looks_like_text }
+  }
 
   offered = readings_of(name, legacy)
   Study { readings: offered, ratings: offered.map(reading => rate(reading, vocabulary)) }
@@ -58,6 +61,13 @@ pub fn survey(items: [Item], legacy: Mapping, vocabulary: Vocabulary) -> List<En
 
   claim every entry in result, reading in entry.study.readings {
     reading.restore(legacy) == entry.item.name
+  }
+
+  // Western gibberish is never clear or likely, whatever is beside it.
+  claim every entry in result {
+    if entry.verdict is :clear(chosen) | :likely(chosen) {
+      not has_gibberish(entry.study.readings[chosen].text.char_list(), vocabulary)
+    }
   }
 
   // Support comes from all of the clear names in the same folder, and from no others.

@@ -103,6 +103,31 @@ test "the order of the files doesn't matter, and a clear name reads as it does a
   }
 }
 
+// In this table no byte beyond ASCII is a character, so nothing competes with the gibberish.
+const no_rivals = mapping.parse("0xFEFE 0xAC00") catch _ { panic("the table is valid") }
+
+test "no garbled syllables are clear or likely as gibberish, or evidence for a sibling" (
+  first: u16,
+  second: u16,
+  is_legacy: Bool,
+) {
+  syllables = samples.syllables()
+  meant = Text.from_chars([first, second].map(number => syllables[number % syllables.size]))
+  encoded = if is_legacy { in_cp949(meant) } else { utf8(meant) }
+  for page in western_pages {
+    garbled = page.decode(encoded) else panic("every byte has a character")
+
+    // Of the everyday symbols, just these are in a Western character set.
+    if garbled.chars.all(char => "°±²³µ×·…‘’“”–—■".contains("{char}")) { continue }
+
+    name = item_at(utf8("{garbled}_최종.hwp"))
+    crowd = List.filled_by(9, i => item_at(utf8("최종 {i}")))
+    expect survey([name] + crowd, no_rivals, words)[0].verdict == :doubtful(0)
+    expect survey([name, item_at(utf8("é"))], no_rivals, words)[1].support
+      .all(points => points == 0)
+  }
+}
+
 // All that's known of a name's readings that were mistaken for a Western character set.
 fn western_readings(name: Str) -> List<(Text, Joining?, Charset, Charset?, Rating)> {
   study = study_alone(name, cp949, words)
