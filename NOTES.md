@@ -7,13 +7,6 @@
   personal names on that route, 4 were clear as gibberish, and 23 more didn't get their true reading
   picked. Scoring a name as if its accents were whole would mend this example and leave `café` at the
   same score, but would change other accented names from a Mac.
-- **Should gibberish with no true reading still be clear?** A lone reading is clear if it looks like
-  text, and runs of accented letters or hanja do. Of 2,000 names made of familiar words, these were
-  clear as gibberish: 1,800 when `_최종` was added after the garbling (`È¸ÀÇ·Ï_최종.hwp`), 1,674 when
-  they were cut inside a character and then garbled (`ÇÐ»ýÈ`), and 65 when UTF-8 was just cut
-  (`議곗궗 異붽`). So were nearly half of those on a route that you said needn't be recovered, mistaken
-  for the old encoding and then on a Mac (`寃곗궛.hwp` for 결산). Counting such runs as odd would make
-  them doubtful, along with some real names in hanja.
 - **Should common signs count as everyday symbols?** ©, £ and ® score as rare, and their UTF-8 is a
   syllable in CP949. So an intact `© 2009.jpg` is clear as `짤 2009.jpg`, whatever is beside it. Scoring
   them better would help Latin-1 gibberish too, which is full of them.
@@ -36,6 +29,8 @@
 7. No name can forge a line of the catalog or send commands to my terminal.
 8. A garbled name whose accents a Mac has split is still offered its true reading, within the limits
    that README.md gives.
+9. A reading with a run of Western gibberish, as README.md defines it, is never clear or likely,
+   whatever files are beside it.
 
 ## Other rules
 - Folders, links, pipes and hidden files are all cataloged, and each name of a hard-linked file is.
@@ -56,8 +51,7 @@
   positions of its Mac-style syllables. Other readings leave that field out.
 - A word of `--words` counts as it's written and in Unicode's composed form, but never with Mac-style
   letters. A `#` there begins a comment.
-- A reading doesn't look like text if half or more of its characters beyond ASCII are rare or
-  unprintable. It's then never clear or likely, even if it's the only one.
+- A familiar word ends a run of Western gibberish, so the characters on either side don't add up.
 - Bytes below 0x80 are ASCII whatever the table says, unless they end a two-byte code.
 - A table may give a character two codes. Only the first can be reversed, so a name that uses the
   second isn't offered in the old encoding. A table that gives a code two characters is refused.

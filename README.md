@@ -59,11 +59,17 @@ readings that it had before, with the same scores. Their routes end in `mac`, as
 
 A name isn't recovered if only some of its accents are split, if it was mistaken for the old encoding
 before it reached a Mac, if Korean was added to it after it was garbled, or if it has lost bytes.
-**Such gibberish may be called clear,** and often is.
 
 A reading loses points for each character beyond ASCII: 3 in a familiar word, 10 for an everyday
 syllable, 20 for a rare one, and so on (src/scoring.stet). The clear names in the same folder then
 add up to 6 points of support for their encoding, and 3 for a word in common.
+
+A reading that doesn't look like text is never clear or likely, even if it's the only one, and so is
+no evidence about its siblings. That takes no points from it. It doesn't look like text if:
+- Half or more of its characters beyond ASCII are rare or unprintable, or
+- It has a run of Western gibberish, as `È¸ÀÇ·Ï_최종.hwp` does. That's three or more characters in a
+  row that are beyond ASCII, and in Latin-1, Windows-1252 or CP437. Characters within a familiar word
+  are no part of a run, and a run of nothing but everyday symbols, such as `■■■`, doesn't count.
 
 | Confidence | |
 |-|-|
@@ -73,8 +79,9 @@ add up to 6 points of support for their encoding, and 3 for a word in common.
 | `ambiguous` | The best readings tie, even with the neighbors. All are shown, as `{a\|b}`. |
 | `unreadable` | No reading gives back the bytes, as with most names that were cut inside a character. |
 
-The scores can also make a wrong reading clear, with the true one only in the JSON:
-- They favor Korean, so a lone foreign letter or sign may be taken for Hangul, as in `© 2009.jpg`,
+**A wrong name can still be clear.** Its true reading, if it has one, is then only in the JSON.
+- Western gibberish may be too short to make a run, as `È¸_최종.hwp` is for 회_최종.
+- The scores favor Korean, so a lone foreign letter or sign may be taken for Hangul, as in `© 2009.jpg`,
   and a face such as ㅇㅡㅇ for a split syllable.
 - Split accents score well as UTF-8, so a short garbled name from a Mac that has no familiar word may
   pass for a Latin one, as `ÇãÈñ` does for 허희.
@@ -94,6 +101,9 @@ The scores can also make a wrong reading clear, with the true one only in the JS
 - Given the readings that were found and their scores, each confidence is given just when the table
   above says. A name is ambiguous if and only if two or more readings share the most points, and then
   it shows just those, each once.
+- A reading with a run of Western gibberish is never clear or likely, whatever is beside it. Which
+  characters are Western, finding a familiar word, and that nothing else counts as a run are only
+  tested.
 - A row's path is its folder's, and then the reading that was picked, or all that tie. The row's first
   line begins with its confidence and ends with that path. If the name isn't clear, or another row
   has the very same path, the row ends with its bytes. That escaping a reading or its bytes keeps
@@ -112,7 +122,7 @@ offered. It's proved that no reading skips this. That the reversal itself is rig
 against Python's codecs on about 85,000 garbled and random names, with every kind of garbling above.
 
 **Only tested,** besides:
-- Listing the archive, reading the table and the words, the scores and what looks like text, and
+- Listing the archive, reading the table and the words, the scores, what else looks like text, and
   finding the true reading (with or without split accents).
 - That different texts stay different once they're escaped, on every character and on drawn texts,
   and that bash finds a file by its `bytes`.

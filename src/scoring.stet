@@ -31,7 +31,7 @@ const everyday_symbols =
   Set.of("°±²³µ×·…‘’“”–—～「」『』【】〈〉《》（）※★☆♥♡○●◎□■▶→①②③④⑤ⅠⅡⅢⅣ\u{3000}".char_list())
 
 // `score` is 0 at best. A reading looks like text unless half or more of its characters beyond
-// ASCII are odd.
+// ASCII are odd, or it has a run of Western gibberish.
 pub data Rating { score: Int, looks_like_text: Bool }
 
 // Whether there's a run of three or more Western characters that are in no familiar word, and that
@@ -56,12 +56,12 @@ pub fn rate(reading: Reading, vocabulary: Vocabulary) -> Rating {
   claim if has_gibberish(reading.text.char_list(), vocabulary) { not result.looks_like_text }
 
   chars = reading.text.char_list()
-  var cost = cost_of_steps(reading), word_end = 0, beyond_ascii = 0, odd = 0
+  in_word = mark_words(chars, vocabulary)
+  var cost = cost_of_steps(reading), beyond_ascii = 0, odd = 0
   for at, char in chars {
-    word_end = max(word_end, at + vocabulary.longest_word(chars[at..]))
     if Int(char) < 0x80 { continue }
 
-    kind: Kind = if at < word_end { :in_familiar_word } else { kind_of(chars, at, vocabulary) }
+    kind: Kind = if in_word[at] { :in_familiar_word } else { kind_of(chars, at, vocabulary) }
     cost += kind.cost
     if hangul.is_syllable(char) and is_small_letter(chars.get(at - 1)) { cost += mixed_word_cost }
 
@@ -69,7 +69,38 @@ pub fn rate(reading: Reading, vocabulary: Vocabulary) -> Rating {
     if kind.is_odd { odd += 1 }
   }
 
-  Rating { score: -cost, looks_like_text: odd == 0 or 2 * odd < beyond_ascii }
+  is_mostly_usual = odd == 0 or 2 * odd < beyond_ascii
+  Rating { score: -cost, looks_like_text: is_mostly_usual and not has_western_run(chars, in_word) }
+}
+
+// Returns whether each character is within a familiar word.
+fn mark_words(chars: [Char], vocabulary: Vocabulary) -> List<Bool> {
+  claim result.size == chars.size
+  claim every at in 0..chars.size { result[at] == is_in_word(chars, at, vocabulary) }
+
+  var in_word = List<Bool>(), word_end = 0
+  for at in 0..chars.size {
+    invariant in_word.size == at
+    invariant every i in 0..at { in_word[i] == is_in_word(chars, i, vocabulary) }
+    invariant every start in 0..at { start + vocabulary.longest_word(chars[start..]) <= word_end }
+    invariant word_end == 0
+      or any start in 0..at { start + vocabulary.longest_word(chars[start..]) == word_end }
+
+    word_end = max(word_end, at + vocabulary.longest_word(chars[at..]))
+    in_word.push(at < word_end)
+  }
+
+  in_word
+}
+
+// Any longer run has three such characters in it, so it's enough to look at three at a time.
+fn has_western_run(chars: [Char], in_word: [Bool]) -> Bool {
+  require chars.size == in_word.size
+
+  any start in 0..chars.size - 2 {
+    (every at in start..start + 3 { not in_word[at] and western_chars.has(chars[at]) })
+      and any at in start..start + 3 { not everyday_symbols.has(chars[at]) }
+  }
 }
 
 // Conjoining letters are meant to be joined, so that costs nothing.

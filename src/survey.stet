@@ -89,6 +89,10 @@ pub fn survey(items: [Item], legacy: Mapping, vocabulary: Vocabulary) -> List<En
   for i, study in take studies {
     invariant entries.size == i and every j in 0..i { entries[j].item == items[j] }
     invariant every j in 0..i { entries[j].study == studied[j] }
+    invariant every entry in entries, reading in entry.study.readings {
+      reading.restore(legacy) == entry.item.name
+    }
+
     invariant every j in 0..i {
       is_supported_by(entries[j], witnesses_among(items[j].folder, items, studied, items.size))
     }

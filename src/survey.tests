@@ -123,8 +123,9 @@ test "no garbled syllables are clear or likely as gibberish, or evidence for a s
     name = item_at(utf8("{garbled}_최종.hwp"))
     crowd = List.filled_by(9, i => item_at(utf8("최종 {i}")))
     expect survey([name] + crowd, no_rivals, words)[0].verdict == :doubtful(0)
-    expect survey([name, item_at(utf8("é"))], no_rivals, words)[1].support
-      .all(points => points == 0)
+
+    // This sibling isn't clear, so it doesn't support itself.
+    expect survey([name, item_at(utf8("똠"))], no_rivals, words)[1].support == [0]
   }
 }
 
