@@ -49,7 +49,9 @@ const small_table = """
   0xC5CD 0xD130
   0xC6F7 0xD3EC
   0xC7D0 0xD559
+  0xC7E3 0xD5C8
   0xC8B8 0xD68C
+  0xC8F1 0xD76C
   """
 
 fn on_mac(path: Str) -> List<u8> { unicode.nfd(path).into_bytes() }
@@ -174,6 +176,26 @@ test "a listed word isn't gibberish" with scenarios {
       `clear       utf-8                   ΣΦΩ 회의록.hwp`,
     ]
   })
+}
+
+test "a short garbled name from a Mac doesn't pass for a Latin one" with scenarios {
+  expect_catalog(
+    [on_mac("ÇãÈñ.jpg"), on_mac("café.jpg")],
+    [
+      "clear       utf-8                   cafe\u{301}.jpg",
+      "clear       legacy as latin-1, mac  허희.jpg",
+    ],
+  )
+}
+
+test "gibberish from a Mac is doubtful, and is shown with its accents split" with scenarios {
+  expect_catalog(
+    [on_mac("ÇÐ»ýÈ.hwp")],
+    [
+      "doubtful    utf-8                   C\u{327}Ð»y\u{301}E\u{300}.hwp",
+      `  bytes                             $'C\xcc\xa7\xc3\x90\xc2\xbby\xcc\x81E\xcc\x80.hwp'`,
+    ],
+  )
 }
 
 test "the user's words can settle a name" with scenarios {
