@@ -101,6 +101,73 @@ test "a run takes no points from a reading" {
   expect rate_text("éééé").score == 4 * rate_text("é").score
 }
 
+test "every character rates the same whole or split, but for Hangul and signs that are repeats" {
+  words = vocabulary.built_in()
+
+  // Unicode has no accented character past here.
+  for code in 0x80..0x20000 {
+    char = Char.of(u32(code)) else continue
+    split = unicode.nfd("{char}")
+
+    // The angstrom sign splits as Å does, so only one of them can be what was split.
+    if split.char_count() == 1 or hangul.is_syllable(char) or char == '\u{212b}' { continue }
+
+    for (before, after) in [("", ""), ("caf", "s"), ("éé", "")] {
+      expect rate(Reading { text: before + split + after, encoding: :utf8 }, words)
+        == rate(Reading { text: "{before}{char}{after}", encoding: :utf8 }, words)
+    }
+  }
+}
+
+// Each of these is written whole and split.
+table Spelling   | whole: Str         | split: Str {
+  small          | "é"                | "e\u{301}"
+  capital        | "Ç"                | "C\u{327}"
+  two_accents    | "ệ"                | "e\u{323}\u{302}"
+  one_of_two     | "ệ"                | "ê\u{323}"
+  cyrillic       | "й"                | "и\u{306}"
+  kana           | "が"               | "か\u{3099}"
+  hindi          | "\u{958}"          | "\u{915}\u{93c}"
+  underlined     | "á\u{331}"         | "a\u{331}\u{301}"
+  stray_accent   | "\u{301}"          | "\u{301}"
+  letter         | "a"                | "a"
+  sign           | "©"                | "©"
+  syllable       | "책"               | "책"
+  mac_syllable   | "\u{1112}\u{116c}" | "\u{1112}\u{116c}"
+  repeated_hanja | "\u{f9e1}"         | "\u{f9e1}"
+}
+
+fn spell(parts: [(Spelling, Bool)]) -> Text {
+  parts.map(((part, is_split)) => if is_split { part.split } else { part.whole }).join("")
+}
+
+test "a reading rates the same whichever of its accents are split, with any listed words" (
+  parts: List<(Spelling, Bool)>,
+  listed: List<List<(Spelling, Bool)>>,
+) {
+  var words = vocabulary.built_in()
+  for word in listed { words.learn(spell(word)) }
+
+  whole = parts.map(((part, _)) => part.whole).join("")
+  expect rate(Reading { text: spell(parts), encoding: :utf8 }, words)
+    == rate(Reading { text: whole, encoding: :utf8 }, words)
+}
+
+// Putting the whole reading in Unicode's composed form would change each of these.
+test "nothing but accents is joined or replaced, even in a reading that has a split one" {
+  var words = vocabulary.built_in()
+  words.learn("\u{674e}")
+  (text, score) = each(
+    ("\u{1112}\u{116c}", -40),
+    ("하\u{11a8}", -26),
+    ("\u{f9e1}", -14),
+    ("\u{212a}", -20),
+    ("\u{212b}", -20),
+    ("\u{958}", -20),
+  )
+  expect rate(Reading { text: "cafe\u{301} {text}", encoding: :utf8 }, words).score == score - 4
+}
+
 test "a reading that's half odd characters doesn't look like text" {
   expect rate_text(each("", "a.txt", "똠방각하")).looks_like_text
   expect not rate_text(each("똠.txt", "똠방", "╟╨╗²")).looks_like_text

@@ -149,6 +149,10 @@ fn expect_mac_hides_nothing(meant: Str, encoded: [u8]) {
     from_mac = unicode.nfd(garbled)
     expect readings_of(from_mac, cp949).any(reading => reading.text == meant)
     expect western_readings(from_mac) == western_readings(garbled)
+
+    // The gibberish itself is the first reading, and gains nothing on the true one.
+    expect study_alone(from_mac, cp949, words).ratings[0]
+      == study_alone(garbled, cp949, words).ratings[0]
   }
 }
 
