@@ -1,12 +1,6 @@
 # Notes
 
 ## Open questions
-- **Should split accents score worse as UTF-8?** You asked that readings keep their scores, so a short
-  garbled name from a Mac that came out as nothing but Latin letters can be clear as gibberish, with
-  its true reading only in the JSON. That includes ordinary people: `ÇãÈñ.jpg` is 허희. Of 2,921 drawn
-  personal names on that route, 4 were clear as gibberish, and 23 more didn't get their true reading
-  picked. Scoring a name as if its accents were whole would mend this example and leave `café` at the
-  same score, but would change other accented names from a Mac.
 - **Should common signs count as everyday symbols?** ©, £ and ® score as rare, and their UTF-8 is a
   syllable in CP949. So an intact `© 2009.jpg` is clear as `짤 2009.jpg`, whatever is beside it. Scoring
   them better would help Latin-1 gibberish too, which is full of them.
@@ -31,6 +25,7 @@
    that README.md gives.
 9. A reading with a run of Western gibberish, as README.md defines it, is never clear or likely,
    whatever files are beside it.
+10. A reading has the same score, and looks as much like text, whether its accents are whole or split.
 
 ## Other rules
 - Folders, links, pipes and hidden files are all cataloged, and each name of a hard-linked file is.
@@ -51,6 +46,10 @@
   positions of its Mac-style syllables. Other readings leave that field out.
 - A word of `--words` counts as it's written and in Unicode's composed form, but never with Mac-style
   letters. A `#` there begins a comment.
+- For scoring, an accent is a combining mark of any script, such as that of й or が. A sign or hanja
+  that Unicode has twice is scored as it's written. So the angstrom sign (U+212B) isn't Å, though A
+  with a split ring is.
+- A word in common with a sibling has to be spelled the same, with its accents split or whole alike.
 - A familiar word ends a run of Western gibberish, so the characters on either side don't add up.
 - Bytes below 0x80 are ASCII whatever the table says, unless they end a two-byte code.
 - A table may give a character two codes. Only the first can be reversed, so a name that uses the

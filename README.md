@@ -64,6 +64,10 @@ A reading loses points for each character beyond ASCII: 3 in a familiar word, 10
 syllable, 20 for a rare one, and so on (src/scoring.stet). The clear names in the same folder then
 add up to 6 points of support for their encoding, and 3 for a word in common.
 
+A reading is scored, and judged as text, as if each split accent were joined to its letter, wherever
+Unicode has one character for the two. The catalog still shows its accents as they are. A Mac's
+Hangul letters aren't joined for this, so the `split` reading wins over the unjoined one.
+
 A reading that doesn't look like text is never clear or likely, even if it's the only one, and so is
 no evidence about its siblings. That takes no points from it. It doesn't look like text if:
 - Half or more of its characters beyond ASCII are rare or unprintable, or
@@ -83,8 +87,6 @@ no evidence about its siblings. That takes no points from it. It doesn't look li
 - Western gibberish may be too short to make a run, as `È¸_최종.hwp` is for 회_최종.
 - The scores favor Korean, so a lone foreign letter or sign may be taken for Hangul, as in `© 2009.jpg`,
   and a face such as ㅇㅡㅇ for a split syllable.
-- Split accents score well as UTF-8, so a short garbled name from a Mac that has no familiar word may
-  pass for a Latin one, as `ÇãÈñ` does for 허희.
 - UTF-8 that was mistaken for the old encoding may be left as it is if half or more of its syllables
   are rare, as `遺り릭` is for 붪긯.
 
@@ -102,8 +104,8 @@ no evidence about its siblings. That takes no points from it. It doesn't look li
   above says. A name is ambiguous if and only if two or more readings share the most points, and then
   it shows just those, each once.
 - A reading with a run of Western gibberish is never clear or likely, whatever is beside it. Which
-  characters are Western, finding a familiar word, and that nothing else counts as a run are only
-  tested.
+  characters are Western, joining split accents, finding a familiar word, and that nothing else
+  counts as a run are only tested.
 - A row's path is its folder's, and then the reading that was picked, or all that tie. The row's first
   line begins with its confidence and ends with that path. If the name isn't clear, or another row
   has the very same path, the row ends with its bytes. That escaping a reading or its bytes keeps
@@ -124,6 +126,8 @@ against Python's codecs on about 85,000 garbled and random names, with every kin
 **Only tested,** besides:
 - Listing the archive, reading the table and the words, the scores, what else looks like text, and
   finding the true reading (with or without split accents).
+- That a reading rates the same with its accents whole or split, on every character that can be
+  split and on drawn texts.
 - That different texts stay different once they're escaped, on every character and on drawn texts,
   and that bash finds a file by its `bytes`.
 - The order of the rows, their routes, their `or` and `tied` lines, and showing `bytes` for paths that

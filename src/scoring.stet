@@ -1,6 +1,7 @@
 // Scores a reading by itself. Each character that isn't ASCII costs more the less likely it is in a
 // Korean filename, roughly in bits, and so does each conversion that the reading supposes.
 import unicode
+import ./accents
 import ./code_pages { western_chars }
 import ./hangul
 import ./readings { Reading }
@@ -53,9 +54,10 @@ spec fn is_in_word(chars: [Char], at: Int, vocabulary: Vocabulary) -> Bool {
 }
 
 pub fn rate(reading: Reading, vocabulary: Vocabulary) -> Rating {
-  claim if has_gibberish(reading.text.char_list(), vocabulary) { not result.looks_like_text }
+  claim if has_gibberish(accents.join(reading.text), vocabulary) { not result.looks_like_text }
 
-  chars = reading.text.char_list()
+  // Split accents would leave ASCII letters, which cost nothing and break a run of gibberish.
+  chars = accents.join(reading.text)
   in_word = mark_words(chars, vocabulary)
   var cost = cost_of_steps(reading), beyond_ascii = 0, odd = 0
   for at, char in chars {
@@ -96,6 +98,10 @@ fn mark_words(chars: [Char], vocabulary: Vocabulary) -> List<Bool> {
 // Any longer run has three such characters in it, so it's enough to look at three at a time.
 fn has_western_run(chars: [Char], in_word: [Bool]) -> Bool {
   require chars.size == in_word.size
+  claim result or every end in 0..=chars.size, start in 0..end - 2, other in start..end {
+    everyday_symbols.has(chars[other])
+      or any at in start..end { in_word[at] or not western_chars.has(chars[at]) }
+  }
 
   any start in 0..chars.size - 2 {
     (every at in start..start + 3 { not in_word[at] and western_chars.has(chars[at]) })
@@ -139,7 +145,7 @@ fn kind_of(chars: [Char], at: Int, vocabulary: Vocabulary) -> Kind {
   }
 }
 
-// A Western European accented letter, or the accent that a Mac has split from one.
+// A Western European accented letter, or an accent that couldn't be joined to its letter.
 fn is_accent(char: Char) -> Bool {
   char is 'À'..='ÿ' | '\u{300}'..='\u{36f}' and char is not '×' | '÷'
 }

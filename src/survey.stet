@@ -1,4 +1,5 @@
 // Reads every name of an archive: first each by itself, and then beside its siblings.
+import ./accents
 import ./archive { Item }
 import ./mapping { Mapping }
 import ./neighbors { Evidence, support_from }
@@ -26,7 +27,9 @@ pub type Entry {
 pub fn study_alone(name: [u8], legacy: Mapping, vocabulary: Vocabulary) -> Study {
   claim every reading in result.readings { reading.restore(legacy) == name }
   claim every i, reading in result.readings {
-    if has_gibberish(reading.text.char_list(), vocabulary) { not result.ratings[i].looks_like_text }
+    if has_gibberish(accents.join(reading.text), vocabulary) {
+      not result.ratings[i].looks_like_text
+    }
   }
 
   offered = readings_of(name, legacy)
@@ -66,7 +69,7 @@ pub fn survey(items: [Item], legacy: Mapping, vocabulary: Vocabulary) -> List<En
   // Western gibberish is never clear or likely, whatever is beside it.
   claim every entry in result {
     if entry.verdict is :clear(chosen) | :likely(chosen) {
-      not has_gibberish(entry.study.readings[chosen].text.char_list(), vocabulary)
+      not has_gibberish(accents.join(entry.study.readings[chosen].text), vocabulary)
     }
   }
 

@@ -1,5 +1,6 @@
 // The words that are likely in a student council's filenames.
 import unicode
+import ./accents
 import ./hangul
 
 // `sizes` has the sizes of the words that begin with each character, so that finding a word takes
@@ -32,12 +33,13 @@ pub fn Vocabulary.learn(edit self, file: Str) {
 }
 
 fn Vocabulary.add(edit self, word: Str) {
-  chars = word.char_list()
+  // A reading's accents are joined before words are looked for in it.
+  chars = accents.join(word)
   @words.add(chars)
   @sizes.get_or_insert(chars[0], []).push_unique(chars.size)
 
   // A split accent says nothing without its letter.
-  @chars.extend(chars.filter(char => char is not '\u{300}'..='\u{36f}'))
+  @chars.extend(word.char_list().filter(char => char is not '\u{300}'..='\u{36f}'))
 }
 
 pub fn Vocabulary.has_char(self, char: Char) -> Bool { @chars.has(char) }
