@@ -44,6 +44,8 @@ const small_table = """
   0xBFB9 0xC608
   0xC0C7 0xC758
   0xC1BE 0xC885
+  0xC2A9 0xC9E4
+  0xC2BD 0xCA4D
   0xC3A5 0xCC45
   0xC3D6 0xCD5C
   0xC5CD 0xD130
@@ -196,6 +198,31 @@ test "gibberish from a Mac is doubtful, and is shown with its accents split" wit
       `  bytes                             $'C\xcc\xa7\xc3\x90\xc2\xbby\xcc\x81E\xcc\x80.hwp'`,
     ],
   )
+}
+
+test "an intact sign ties with the syllable that has its bytes" with scenarios {
+  expect_catalog(
+    [concat(["© 2009.jpg"])],
+    [
+      `ambiguous   ?                       {© 2009.jpg|짤 2009.jpg}`,
+      `  tied      utf-8                   © 2009.jpg`,
+      `  tied      legacy                  짤 2009.jpg`,
+      `  bytes                             $'\xc2\xa9 2009.jpg'`,
+    ],
+  )
+}
+
+test "an intact sign is likely among UTF-8 names" with scenarios {
+  expect_catalog(["© 2009.jpg", "½.txt", "예산안.xls", "회의록.hwp"].map(path => concat([path])), [
+    `likely      utf-8                   © 2009.jpg`,
+    `  or        legacy                  짤 2009.jpg`,
+    `  bytes                             $'\xc2\xa9 2009.jpg'`,
+    `likely      utf-8                   ½.txt`,
+    `  or        legacy                  쩍.txt`,
+    `  bytes                             $'\xc2\xbd.txt'`,
+    `clear       utf-8                   예산안.xls`,
+    `clear       utf-8                   회의록.hwp`,
+  ])
 }
 
 test "the user's words can settle a name" with scenarios {
