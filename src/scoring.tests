@@ -168,6 +168,38 @@ test "nothing but accents is joined or replaced, even in a reading that has a sp
   expect rate(Reading { text: "cafe\u{301} {text}", encoding: :utf8 }, words).score == score - 4
 }
 
+// What may be next to a sign, and what it costs there.
+table Beside   | text: Str  | cost: Int {
+  nothing      | ""         | 0
+  space        | " "        | 0
+  digit        | "2"        | 0
+  letter       | "A"        | 0
+  word         | "회의"     | 6
+  symbol       | "★"        | 10
+  accent       | "é"        | 10
+  split_accent | "e\u{301}" | 10
+}
+
+test "a common sign is an everyday symbol just when nothing beyond ASCII touches it" {
+  words = vocabulary.built_in()
+  sign = each("©", "®", "£", "¥", "§", "¼", "½", "¾")
+  for before in Beside.all {
+    for after in Beside.all {
+      reading = Reading { text: before.text + sign + after.text, encoding: :utf8 }
+      is_alone = reading.text.replace(sign, "").bytes.is_ascii()
+      rating = rate(reading, words)
+      expect rating.score == -before.cost - after.cost - if is_alone { 10 } else { 20 }
+      if is_alone { expect rating.looks_like_text }
+    }
+  }
+}
+
+test "signs that touch each other are rare, and so are other signs" {
+  (text, score) =
+    each(("© ®", -20), ("©®", -40), ("회의 ©", -16), ("¢", -20), ("¶", -20), ("™", -20))
+  expect rate_text(text).score == score
+}
+
 test "a reading that's half odd characters doesn't look like text" {
   expect rate_text(each("", "a.txt", "똠방각하")).looks_like_text
   expect not rate_text(each("똠.txt", "똠방", "╟╨╗²")).looks_like_text

@@ -71,6 +71,20 @@ test "a foreign name that's also valid in the old encoding is left for its sibli
   expect outcome([utf8(name)] + siblings).split(' ').list()[1..] == [name]
 }
 
+test "siblings settle whether a common sign is intact, or is a syllable in the old encoding" {
+  name = each("©", "®", "£", "§", "¼", "½", "¾") + each("", " 2009.jpg")
+  syllable = cp949.decode(name) else panic("each sign's bytes are a syllable")
+  expect outcome([utf8(name)]) == "ambiguous {name} {syllable}"
+  expect outcome([utf8(name), utf8("결산")]) == "likely {name}"
+  expect outcome([utf8(name), in_cp949("결산")]) == "likely {syllable}"
+}
+
+// Its bytes are the 짜 of 진짜, which is a familiar word, so the two readings don't tie.
+test "a yen sign is doubtful, and many UTF-8 siblings get it picked" {
+  expect outcome([utf8("¥")]) == "doubtful 짜"
+  expect outcome([utf8("¥")] + List.filled_by(9, i => utf8("결산 {i}"))) == "doubtful ¥"
+}
+
 test "a thousand siblings don't overrule a clear reading" {
   crowd = List.filled_by(1000, i => in_cp949("예산 챕 {i}"))
   expect outcome([utf8("café")] + crowd) == "clear café"
