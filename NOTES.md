@@ -1,9 +1,6 @@
 # Notes
 
 ## Open questions
-- **Should common signs count as everyday symbols?** ©, £ and ® score as rare, and their UTF-8 is a
-  syllable in CP949. So an intact `© 2009.jpg` is clear as `짤 2009.jpg`, whatever is beside it. Scoring
-  them better would help Latin-1 gibberish too, which is full of them.
 - **When are keyboard letters meant as letters?** The face in `사진ㅇㅡㅇ` is joined, so it's clear as
   `사진응`, while one ㅠㅠ keeps all of `ㅎㅚㅇㅢㄹㅗㄱㅠㅠ` unjoined and clear. Deciding for each run of
   letters, or never calling such a name clear without a familiar word, are the alternatives.
@@ -50,6 +47,8 @@
   that Unicode has twice is scored as it's written. So the angstrom sign (U+212B) isn't Å, though A
   with a split ring is.
 - A word in common with a sibling has to be spelled the same, with its accents split or whole alike.
+- A lone `¥` doesn't tie with 짜, as `©` does with 짤, because 진짜 is a familiar word. By itself it's
+  `doubtful` as 짜, and UTF-8 siblings may get it picked as ¥.
 - A familiar word ends a run of Western gibberish, so the characters on either side don't add up.
 - Bytes below 0x80 are ASCII whatever the table says, unless they end a two-byte code.
 - A table may give a character two codes. Only the first can be reversed, so a name that uses the

@@ -64,6 +64,10 @@ A reading loses points for each character beyond ASCII: 3 in a familiar word, 10
 syllable, 20 for a rare one, and so on (src/scoring.stet). The clear names in the same folder then
 add up to 6 points of support for their encoding, and 3 for a word in common.
 
+Each of `© ® £ ¥ § ¼ ½ ¾` counts as an everyday symbol, at 10 points, when it has no character beyond
+ASCII directly before or after it. Elsewhere it's rare. So `© 2009.jpg` ties with `짤 2009.jpg`, and
+its siblings settle it.
+
 A reading is scored, and judged as text, as if each split accent were joined to its letter, wherever
 Unicode has one character for the two. The catalog still shows its accents as they are. A Mac's
 Hangul letters aren't joined for this, so the `split` reading wins over the unjoined one.
@@ -85,8 +89,8 @@ no evidence about its siblings. That takes no points from it. It doesn't look li
 
 **A wrong name can still be clear.** Its true reading, if it has one, is then only in the JSON.
 - Western gibberish may be too short to make a run, as `È¸_최종.hwp` is for 회_최종.
-- The scores favor Korean, so a lone foreign letter or sign may be taken for Hangul, as in `© 2009.jpg`,
-  and a face such as ㅇㅡㅇ for a split syllable.
+- The scores favor Korean, so a lone foreign letter or sign may be taken for Hangul, as `¢.txt` is for
+  `짖.txt`, and a face such as ㅇㅡㅇ for a split syllable.
 - UTF-8 that was mistaken for the old encoding may be left as it is if half or more of its syllables
   are rare, as `遺り릭` is for 붪긯.
 

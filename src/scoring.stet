@@ -31,6 +31,9 @@ const everyday_syllables = Set.of(syllable_rows.utf8_lossy().replace("\n", "").c
 const everyday_symbols =
   Set.of("°±²³µ×·…‘’“”–—～「」『』【】〈〉《》（）※★☆♥♡○●◎□■▶→①②③④⑤ⅠⅡⅢⅣ\u{3000}".char_list())
 
+// Western gibberish is full of these, so they're everyday symbols only when they stand alone.
+const common_signs = Set.of("©®£¥§¼½¾".char_list())
+
 // `score` is 0 at best. A reading looks like text unless half or more of its characters beyond
 // ASCII are odd, or it has a run of Western gibberish.
 pub data Rating { score: Int, looks_like_text: Bool }
@@ -125,6 +128,10 @@ fn kind_of(chars: [Char], at: Int, vocabulary: Vocabulary) -> Kind {
 
   before = chars.get(at - 1)
   after = chars.get(at + 1)
+  if common_signs.has(char) and not is_beyond_ascii(before) and not is_beyond_ascii(after) {
+    return :ordinary
+  }
+
   is_in_latin_word = is_small_letter(before) or is_small_letter(after)
   if is_accent(char) {
     return if is_in_latin_word { :accent_in_word } else { :ordinary }
@@ -149,6 +156,8 @@ fn kind_of(chars: [Char], at: Int, vocabulary: Vocabulary) -> Kind {
 fn is_accent(char: Char) -> Bool {
   char is 'À'..='ÿ' | '\u{300}'..='\u{36f}' and char is not '×' | '÷'
 }
+
+fn is_beyond_ascii(char: Char?) -> Bool { char is some(present) and Int(present) >= 0x80 }
 
 fn is_small_letter(char: Char?) -> Bool { char is some('a'..='z') }
 
