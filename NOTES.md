@@ -1,13 +1,7 @@
 # Notes
 
 ## Open questions
-- **When are keyboard letters meant as letters?** The face in `사진ㅇㅡㅇ` is joined, so it's clear as
-  `사진응`, while one ㅠㅠ keeps all of `ㅎㅚㅇㅢㄹㅗㄱㅠㅠ` unjoined and clear. Deciding for each run of
-  letters, or never calling such a name clear without a familiar word, are the alternatives.
-- **Should a mix of hanja, kana and Hangul score worse?** UTF-8 that was mistaken for the old encoding
-  comes out as such a mix, which can beat a true name that's mostly rare syllables. So `遺り릭` is
-  clear as it stands, with 붪긯 only in the JSON. Real names seldom have such syllables, and the scores
-  have been left as they are.
+None.
 
 ## Rules that must always hold
 1. Every reading that I'm offered turns back into my file's exact bytes when its steps are reversed,
@@ -46,7 +40,6 @@
 - For scoring, an accent is a combining mark of any script, such as that of й or が. A sign or hanja
   that Unicode has twice is scored as it's written. So the angstrom sign (U+212B) isn't Å, though A
   with a split ring is.
-- A word in common with a sibling has to be spelled the same, with its accents split or whole alike.
 - A lone `¥` doesn't tie with 짜, as `©` does with 짤, because 진짜 is a familiar word. By itself it's
   `doubtful` as 짜, and UTF-8 siblings may get it picked as ¥.
 - A familiar word ends a run of Western gibberish, so the characters on either side don't add up.

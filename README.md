@@ -89,10 +89,13 @@ no evidence about its siblings. That takes no points from it. It doesn't look li
 
 **A wrong name can still be clear.** Its true reading, if it has one, is then only in the JSON.
 - Western gibberish may be too short to make a run, as `È¸_최종.hwp` is for 회_최종.
-- The scores favor Korean, so a lone foreign letter or sign may be taken for Hangul, as `¢.txt` is for
-  `짖.txt`, and a face such as ㅇㅡㅇ for a split syllable.
-- UTF-8 that was mistaken for the old encoding may be left as it is if half or more of its syllables
-  are rare, as `遺り릭` is for 붪긯.
+- A mix of hanja, kana and Hangul looks like text, even where it's gibberish. So UTF-8 that was
+  mistaken for the old encoding may be left as it is: `遺り릭` for 붪긯, whose syllables are rare, and
+  `寃곗궛.hwp` for 결산, once it has been on a Mac. Cut UTF-8 can read as such a mix too.
+- Keyboard letters are joined wherever they spell syllables, so the face in `사진ㅇㅡㅇ` makes it
+  `사진응`. But one ㅠㅠ keeps a whole name unjoined, as in `ㅎㅚㅇㅢㄹㅗㄱㅠㅠ`.
+- The scores favor Korean, so a short foreign name or another sign may be taken for the old encoding.
+  `¢.txt` reads as `짖.txt`, and `«été»` as `ラt容`.
 
 ## What's proved, and what isn't
 

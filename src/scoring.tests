@@ -200,6 +200,11 @@ test "signs that touch each other are rare, and so are other signs" {
   expect rate_text(text).score == score
 }
 
+test "a mix of hanja, kana and Hangul looks like text, even where it's gibberish" {
+  (text, score) = each(("遺り릭", -34), ("寃곗궛.hwp", -44))
+  expect rate_text(text) == Rating { score, looks_like_text: true }
+}
+
 test "a reading that's half odd characters doesn't look like text" {
   expect rate_text(each("", "a.txt", "똠방각하")).looks_like_text
   expect not rate_text(each("똠.txt", "똠방", "╟╨╗²")).looks_like_text

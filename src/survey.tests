@@ -35,6 +35,11 @@ test "a name in keyboard letters is joined after a Mac has split the rest of it"
   expect outcome([utf8(unicode.nfd("ㅎㅏㄱㅅㅐㅇ 회의록.hwp"))]) == "clear 학생 회의록.hwp"
 }
 
+test "a face is joined like other keyboard letters, and one ㅠㅠ keeps a whole name unjoined" {
+  expect outcome([utf8("사진ㅇㅡㅇ")]) == "clear 사진응"
+  expect outcome([utf8("ㅎㅚㅇㅢㄹㅗㄱㅠㅠ")]) == "clear ㅎㅚㅇㅢㄹㅗㄱㅠㅠ"
+}
+
 test "familiar words show that valid UTF-8 is really the old encoding" {
   expect in_cp949("치킨") == "ġŲ".bytes
   expect outcome([in_cp949("치킨")]) == "clear 치킨"
