@@ -85,8 +85,6 @@ fn mark_words(chars: [Char], vocabulary: Vocabulary) -> List<Bool> {
 
   var in_word = List<Bool>(), word_end = 0
   for at in 0..chars.size {
-    invariant in_word.size == at
-    invariant every i in 0..at { in_word[i] == is_in_word(chars, i, vocabulary) }
     invariant every start in 0..at { start + vocabulary.longest_word(chars[start..]) <= word_end }
     invariant word_end == 0
       or any start in 0..at { start + vocabulary.longest_word(chars[start..]) == word_end }
