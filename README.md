@@ -111,8 +111,8 @@ no evidence about its siblings. That takes no points from it. It doesn't look li
   above says. A name is ambiguous if and only if two or more readings share the most points, and then
   it shows just those, each once.
 - A reading with a run of Western gibberish is never clear or likely, whatever is beside it. Which
-  characters are Western, joining split accents, finding a familiar word, and that nothing else
-  counts as a run are only tested.
+  characters are Western or everyday symbols, joining split accents, finding a familiar word, and
+  that nothing else counts as a run are only tested.
 - A row's path is its folder's, and then the reading that was picked, or all that tie. The row's first
   line begins with its confidence and ends with that path. If the name isn't clear, or another row
   has the very same path, the row ends with its bytes. That escaping a reading or its bytes keeps
@@ -133,8 +133,8 @@ against Python's codecs on about 85,000 garbled and random names, with every kin
 **Only tested,** besides:
 - Listing the archive, reading the table and the words, the scores, what else looks like text, and
   finding the true reading (with or without split accents).
-- That a reading rates the same with its accents whole or split, on every character that can be
-  split and on drawn texts.
+- That a reading rates the same with its accents whole or split, on drawn texts and on every accented
+  character but the angstrom sign, which keeps its own score.
 - That different texts stay different once they're escaped, on every character and on drawn texts,
   and that bash finds a file by its `bytes`.
 - The order of the rows, their routes, their `or` and `tied` lines, and showing `bytes` for paths that
