@@ -9,14 +9,18 @@ None.
 2. A name that is clear by itself reads the same whatever files are beside it.
 3. When the best readings tie, I'm told that the name is ambiguous, and none is picked for me.
 4. Every file has its own entry, even if its name reads the same as another's, or can't be read.
-5. The survey never changes my archive.
+5. Without `--apply` or `--undo`, nothing changes my archive.
 6. If part of the archive couldn't be listed, I'm told, and the run doesn't count as a success.
-7. No name can forge a line of the catalog or send commands to my terminal.
+7. No name can forge a line of the catalog or of a plan, or send commands to my terminal.
 8. A garbled name whose accents a Mac has split is still offered its true reading, within the limits
    that README.md gives.
 9. A reading with a run of Western gibberish, as README.md defines it, is never clear or likely,
    whatever files are beside it.
 10. A reading has the same score, and looks as much like text, whether its accents are whole or split.
+11. Whatever a plan says, and wherever a run is stopped, no file is replaced, lost or moved to another
+    folder, and nothing outside FOLDER changes.
+12. If every OLD was in my archive, undoing a plan that was wholly or partly applied gives every name
+    its exact bytes back.
 
 ## Other rules
 - Folders, links, pipes and hidden files are all cataloged, and each name of a hard-linked file is.
@@ -47,3 +51,19 @@ None.
 - A table may give a character two codes. Only the first can be reversed, so a name that uses the
   second isn't offered in the old encoding. A table that gives a code two characters is refused.
 - In a readable name, a backslash or an invisible or control character is written as `\u{N}`.
+- In a plan, a doubtful name's picked reading comes first. An ambiguous name's readings are in the
+  order of its `tied` and `or` lines. These comments keep their label even if their NEW is unfit.
+- A file isn't its own sibling, so a Mac's name can be joined without getting a number. An unfit NEW
+  is given to nobody, so it takes no name or number from a sibling. A link is numbered as a file is.
+- A plan's lines may end in CR LF, and it may begin with a byte-order mark. A line of nothing but
+  white space is blank. Other lines aren't trimmed, so a space at either end of NEW is part of it.
+- In a plan, any byte of OLD may be written as `\xNN`, and any character of NEW as `\u{N}`. Whatever
+  the catalog escapes has to be written so, which in OLD is all that's beyond ASCII.
+- Only a plan's first bad line is reported. Of two that use one name, that's the later.
+- A line whose old and new names are the same fails if the file isn't there.
+- A folder's contents are renamed before it is, so an OLD doesn't find a file by a name that the same
+  run gives its folder. Failures are reported at the end, in the plan's order.
+- `--apply` and `--undo` ignore `--table` and `--words`. They exit with 2 if PLAN or FOLDER can't be
+  opened, and with 3 if their one line of output was lost.
+- Renames aren't synced to the disk, so a power cut may take some back. Running the plan again
+  finishes it.
