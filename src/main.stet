@@ -4,6 +4,7 @@ import io
 import system
 import ./archive
 import ./catalog { Row }
+import ./drafting
 import ./escaping { escape_bytes }
 import ./json_lines
 import ./mapping { BadLine, Mapping, NoTwoByteCodes }
@@ -19,7 +20,8 @@ data Options {
   legacy_table: cli.File,  // the old encoding's mapping table, with lines such as 0xB0A1 0xAC00
   words: List<cli.File>,   // more familiar words, in UTF-8
   json: Bool,              // print a JSON object for each name, with all of its readings
-}
+  plan: Bool,              // print a plan of renames in place of the catalog
+} where not (json and plan), "give only one of --plan and --json"
 
 Options is cli.Cli {
   archive as "FOLDER", legacy_table as "-t --table FILE", words as "-w --words FILE"
@@ -94,19 +96,32 @@ fn print_rows(rows: [Row], entries: [Entry], as_json: Bool) {
   io.with_stdout(add => for row in rows { add(format_row(row, entries, as_json)) })
 }
 
+fn print_plan(lines: [drafting.Line], entries: [Entry]) {
+  claim if succeeds {
+    io.printed() == lines.flat_map(line => drafting.format_line(line, entries).bytes)
+  }
+
+  io.with_stdout(add => for line in lines { add(drafting.format_line(line, entries)) })
+}
+
 fn run(options: Options) -> u8 {
   // A run succeeds only if the listing had no gap.
   claim if succeeds and result == 0 {
     any archive.list(_) returned listing { listing.gaps.is_empty() }
   }
 
-  // With or without gaps, what's printed is the catalog of all that was listed.
+  // With or without gaps, what's printed is the catalog or the plan of all that was listed.
   claim if succeeds and result <= 1 {
     any archive.list(_) returned listing {
       any survey.survey(items, _, _) returned entries {
+        rows = catalog.arrange(entries)
         items == listing.items
-          and io.printed() == catalog.arrange(entries)
-            .flat_map(row => format_row(row, entries, options.json).bytes)
+          and if options.plan {
+            io.printed() == drafting.draft(rows, entries)
+              .flat_map(line => drafting.format_line(line, entries).bytes)
+          } else {
+            io.printed() == rows.flat_map(row => format_row(row, entries, options.json).bytes)
+          }
       }
     }
   }
@@ -115,8 +130,15 @@ fn run(options: Options) -> u8 {
   words = load_vocabulary(options.words)
   listing = archive.list(options.archive.path())
   entries = survey.survey(listing.items, legacy, words)
-  print_rows(catalog.arrange(entries), entries, options.json) catch e {
-    return report(:output_lost, "the catalog is incomplete: {e}")
+  rows = catalog.arrange(entries)
+  if options.plan {
+    print_plan(drafting.draft(rows, entries), entries) catch e {
+      return report(:output_lost, "the plan is incomplete: {e}")
+    }
+  } else {
+    print_rows(rows, entries, options.json) catch e {
+      return report(:output_lost, "the catalog is incomplete: {e}")
+    }
   }
 
   report_gaps(listing.gaps)

@@ -342,3 +342,88 @@ test "a reader that goes away ends the tool with 141" with scenarios {
     expect process.wait_for_exit(1m) == 141
   })
 }
+
+// Just the syllables that the plans below need.
+const plan_table = """
+  0xB0F8 0xACF5
+  0xB7CF 0xB85D
+  0xBBE7 0xC0AC
+  0xBBEA 0xC0B0
+  0xBBFD 0xC0DD
+  0xBEC8 0xC548
+  0xBEE0 0xC57D
+  0xBFB9 0xC608
+  0xC0C7 0xC758
+  0xC1A6 0xC81C
+  0xC1BE 0xC885
+  0xC1F8 0xC9C4
+  0xC3A5 0xCC45
+  0xC3A9 0xCC55
+  0xC3D6 0xCD5C
+  0xC3E0 0xCD95
+  0xC7D0 0xD559
+  0xC8B8 0xD68C
+  """
+
+fn with_garbled_club(scene: fn()) {
+  paths = [
+    concat(["2004 ÇÐ»ýÈ¸/¿¹»ê¾È.xls"]),
+    concat(["2004 ÇÐ»ýÈ¸/»çÁø/├α┴ª '04.jpg"]),
+    concat(["2004 ÇÐ»ýÈ¸/회의록.hwp"]),
+    concat(["2004 ÇÐ»ýÈ¸/Ã¥.hwp"]),
+    concat(["2004 ÇÐ»ýÈ¸/index.html"]),
+    concat(["misc/é.txt"]),
+    concat(["misc/È¸ÀÇ·Ï_최종.hwp"]),
+    concat(["old/å.hwp"]),
+    on_mac("old/공약.pdf"),
+  ]
+  with_archive(paths, () => {
+    write_file("table.txt", plan_table)
+    scene()
+  })
+}
+
+fn text_of(lines: [Text]) -> Text { lines.map(line => "{line}\n").join("") }
+
+const garbled_club_plan: List<Text> = [
+  `$'2004 \xc3\x87\xc3\x90\xc2\xbb\xc3\xbd\xc3\x88\xc2\xb8' -> 2004 학생회`,
+  `$'2004 \xc3\x87\xc3\x90\xc2\xbb\xc3\xbd\xc3\x88\xc2\xb8/\xc2\xbb\xc3\xa7\xc3\x81\xc3\xb8' -> 사진`,
+  `$'2004 \xc3\x87\xc3\x90\xc2\xbb\xc3\xbd\xc3\x88\xc2\xb8/\xc2\xbb\xc3\xa7\xc3\x81\xc3\xb8/\xe2\x94\x9c\xce\xb1\xe2\x94\xb4\xc2\xaa \x2704.jpg' -> 축제 '04.jpg`,
+  `$'2004 \xc3\x87\xc3\x90\xc2\xbb\xc3\xbd\xc3\x88\xc2\xb8/\xc2\xbf\xc2\xb9\xc2\xbb\xc3\xaa\xc2\xbe\xc3\x88.xls' -> 예산안.xls`,
+  `$'2004 \xc3\x87\xc3\x90\xc2\xbb\xc3\xbd\xc3\x88\xc2\xb8/\xc3\x83\xc2\xa5.hwp' -> 책.hwp`,
+  `# ambiguous $'misc/\xc3\xa9.txt' -> é.txt`,
+  `# ambiguous $'misc/\xc3\xa9.txt' -> 챕.txt`,
+  `# doubtful $'misc/\xc3\x88\xc2\xb8\xc3\x80\xc3\x87\xc2\xb7\xc3\x8f_\xec\xb5\x9c\xec\xa2\x85.hwp' -> È¸ÀÇ·Ï_최종.hwp`,
+  `$'old/\xe1\x84\x80\xe1\x85\xa9\xe1\x86\xbc\xe1\x84\x8b\xe1\x85\xa3\xe1\x86\xa8.pdf' -> 공약.pdf`,
+  `# doubtful $'old/\xc3\xa5.hwp' -> 책.hwp`,
+  `# doubtful $'old/\xc3\xa5.hwp' -> å.hwp`,
+]
+
+test "a plan has a line for each sure name, and comments for the others" with scenarios {
+  with_garbled_club(() => {
+    before = paths_on_disk()
+    expect run_command("--table table.txt --plan club")
+      == CommandResult { stdout: text_of(garbled_club_plan) }
+    expect paths_on_disk() == before
+  })
+}
+
+test "a plan of part of the archive isn't a success" with scenarios {
+  with_archive([in_cp949("locked/회의"), in_cp949("예산")], () => {
+    file_details.chmod("club/locked", 0)
+    expect run_command("-t cp949 --plan club") == CommandResult {
+      exit_code: 1,
+      stdout: text_of([`$'\xbf\xb9\xbb\xea' -> 예산`]),
+      stderr: "namesurvey: couldn't list all of $'locked': access is denied\n",
+    }
+  })
+}
+
+test "two jobs at once are bad input" with scenarios {
+  with_archive([concat(["a"])], () => {
+    expect run_command("-t cp949 --plan --json club") == CommandResult {
+      exit_code: 2,
+      stderr: "namesurvey: give only one of --plan and --json (see --help)\n",
+    }
+  })
+}
