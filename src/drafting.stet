@@ -1,4 +1,6 @@
 // Drafts a plan of renames from a survey, for a person to correct.
+import unicode
+import ./archive { Item }
 import ./catalog { Row }
 import ./escaping { escape_bytes, escape_text, is_one_line }
 import ./plans { is_fit }
@@ -12,7 +14,42 @@ pub data Line { kind: Kind, entry: Int, new_name: Text? }
 
 // Returns the plan's lines, in the order of the catalog's rows.
 pub fn draft(rows: [Row], entries: [Entry]) -> List<Line> {
-  rows.flat_map(row => lines_for(row.entry, entries[row.entry], wanted_name(entries[row.entry])))
+  new_names = give_names(rows, entries)
+  rows.flat_map(row => lines_for(row.entry, entries[row.entry], new_names[row.entry]))
+}
+
+// Returns each entry's new name, if it needs one. That may be unfit, and is then given to nobody.
+fn give_names(rows: [Row], entries: [Entry]) -> List<Text?> {
+  var holders = Holders {}
+  for at, entry in entries {
+    if entry.item.name.utf8() is some(name) { holders.add(entry.item.folder, name, at) }
+  }
+
+  var new_names = List.filled<Text?>(entries.size, none), waiting = List<(Int, Text)>()
+  for row in rows {
+    folder = entries[row.entry].item.folder
+    name = wanted_name(entries[row.entry]) else continue
+    if holders.is_free_for(folder, name, row.entry) {
+      if is_fit(name) { holders.add(folder, name, row.entry) }
+      new_names[row.entry] = name
+    } else {
+      waiting.push((row.entry, name))
+    }
+  }
+
+  // Each search goes on from the last one for the same name, so that many twins aren't slow.
+  var reached = Map<(Slot, Bool), Int>()
+  for (at, wanted) in waiting {
+    item = entries[at].item
+    edit number = reached.get_or_insert((slot_of(item.folder, wanted), item.kind is :folder), 2)
+    while not holders.is_free_for(item.folder, numbered(wanted, number, item), at) { number += 1 }
+
+    name = numbered(wanted, number, item)
+    if is_fit(name) { holders.add(item.folder, name, at) }
+    new_names[at] = name
+  }
+
+  new_names
 }
 
 // Returns the reading that a file should be renamed to, if that's sure and would change its name.
@@ -20,6 +57,33 @@ fn wanted_name(entry: Entry) -> Text? {
   :clear(picked) | :likely(picked) = entry.verdict else return none
   text = entry.study.readings[picked].text
   if text.bytes == entry.item.name { none } else { text }
+}
+
+fn numbered(name: Str, number: Int, item: Item) -> Text {
+  if item.kind is not :folder and name.cut_last('.') is (stem, some(extension)) and stem != "" {
+    "{stem} ({number}).{extension}"
+  } else {
+    "{name} ({number})"
+  }
+}
+
+// A name in a folder. Two names that are the same in Unicode's composed form have one slot.
+data Slot { folder: List<u8>, composed: Text }
+
+fn slot_of(folder: [u8], name: Str) -> Slot { Slot { folder, composed: unicode.nfc(name) } }
+
+// Which entries have each name now, or have been given it.
+type Holders { by_slot: Map<Slot, Holder> = Map() }
+type Holder = only(entry: Int) | several
+
+fn Holders.is_free_for(self, folder: [u8], name: Str, entry: Int) -> Bool {
+  holder = @by_slot.get(slot_of(folder, name)) else return true
+  holder == :only(entry)
+}
+
+fn Holders.add(edit self, folder: [u8], name: Str, entry: Int) {
+  edit holder = @by_slot.get_or_insert(slot_of(folder, name), :only(entry))
+  if holder != :only(entry) { holder = :several }
 }
 
 fn lines_for(at: Int, entry: Entry, new_name: Text?) -> List<Line> {

@@ -1,5 +1,7 @@
+import system { FileKind }
 import unicode
 import ./archive { Item, item_at }
+import ./code_pages
 import ./samples { cp949, in_cp949 }
 import ./vocabulary
 
@@ -47,4 +49,116 @@ test "a name that grows past 255 bytes is unfit" {
 test "a name can't forge a line of the plan" {
   expect plan_of([item_at(in_cp949("예산\n$'a' -> b"))])
     == [`$'\xbf\xb9\xbb\xea\x0a$\x27a\x27 -> b' -> 예산\u{0a}$'a' -> b`]
+}
+
+fn new_names_of(items: [Item]) -> List<Text> {
+  plan_of(items).map(line => line.cut_text(" -> ").1 else line)
+}
+
+test "a number goes before the last dot, or at the end" {
+  (name, kind, expected) = each(
+    ("예산.tar.gz", FileKind.file, "예산.tar (2).gz"),
+    ("예산", :file, "예산 (2)"),
+    (".예산", :file, ".예산 (2)"),
+    (".예산.xls", :file, ".예산 (2).xls"),
+    ("..예산", :file, ". (2).예산"),
+    ("예산.", :file, "예산 (2)."),
+    ("1.예산", :folder, "1.예산 (2)"),
+  )
+  expect new_names_of([item_at(name), item_at(in_cp949(name), kind)]) == [expected]
+}
+
+test "a Mac's name takes its composed form from its siblings, but not from itself" {
+  split = item_at(unicode.nfd("예산"))
+  expect new_names_of([split]) == ["예산"]
+  expect new_names_of([split, item_at("예산")]) == ["예산 (2)"]
+  expect new_names_of([split, item_at(in_cp949("예산"))]) == ["예산 (2)", "예산"]
+}
+
+test "a name in another folder isn't taken" {
+  items = [item_at("a", :folder), item_at("a/예산"), item_at(in_cp949("예산"))]
+  expect new_names_of(items) == ["예산"]
+}
+
+test "a comment's name is never numbered" {
+  expect new_names_of([item_at("é"), item_at("Ã©")]) == ["Ã©", "é", "챕", "é", "챕"]
+}
+
+test "an unfit name takes no number from the next" {
+  name = "x".repeat(249) + "예산"
+  items = [item_at(name), item_at(in_cp949(name)), item_at(unicode.nfd(name))]
+  expect new_names_of(items) == ["{name} (2)", "{name} (2)"]
+}
+
+// Names that are drawn from these often read the same.
+table Wording | text: Str {
+  bare        | "회의록"
+  second      | "회의록 (2)"
+  third       | "회의록 (3)"
+  dotted      | "회의록.a"
+  dotted_two  | "회의록 (2).a"
+  two_after   | "회의록.a (2)"
+}
+
+type Spelling = utf8 | legacy | split | garbled | garbled_utf8
+data Drawn { wording: Wording, spelling: Spelling, is_folder: Bool, is_below: Bool }
+
+fn Drawn.item(self) -> Item {
+  text = @wording.text
+  name = match @spelling {
+    :utf8 => concat([text])
+    :legacy => in_cp949(text)
+    :split => concat([unicode.nfd(text)])
+    :garbled => concat([code_pages.latin_1.decode(in_cp949(text)) else panic("any byte will do")])
+    :garbled_utf8 => concat([code_pages.latin_1.decode(text) else panic("any byte will do")])
+  }
+
+  Item {
+    folder: concat([if @is_below { "a" } else { "" }]),
+    name,
+    kind: if @is_folder { :folder } else { :file },
+  }
+}
+
+// The ticket's rule, with a search of all the names for each one that's tried.
+fn model_names(files: [Drawn]) -> List<Text> {
+  var given = List.filled<Text?>(files.size, none)
+  for last_number in [1, 999] {
+    for i, file in files {
+      if file.spelling is :utf8 { continue }
+      for number in 1..=last_number {
+        if given[i] is not none { break }
+        mark = if number == 1 { "" } else { " ({number})" }
+        text = file.wording.text
+        name = if file.is_folder or not text.has('.') {
+          text + mark
+        } else {
+          text.replace(".", "{mark}.")
+        }
+
+        var is_taken = false
+        for j, sibling in files {
+          if j == i or sibling.is_below != file.is_below { continue }
+          has_it = sibling.spelling is :utf8 | :split and sibling.wording.text == name
+          if has_it or given[j] == name { is_taken = true }
+        }
+
+        if not is_taken { given[i] = name }
+      }
+    }
+  }
+
+  given.filter_map(name => name)
+}
+
+test "names are given out as a plain search gives them" (drawn: List<Drawn>) {
+  var files = List<Drawn>()
+  for file in drawn {
+    if files.all(other => other.item().path() != file.item().path()) { files.push(file) }
+  }
+
+  items = files.map(file => file.item())
+  rows = catalog.arrange(survey.survey([item_at("a", :folder)] + items, cp949, words))
+  in_order = rows.filter(row => row.entry > 0).map(row => files[row.entry - 1])
+  expect new_names_of([item_at("a", :folder)] + items) == model_names(in_order)
 }

@@ -408,6 +408,37 @@ test "a plan has a line for each sure name, and comments for the others" with sc
   })
 }
 
+test "a name that's taken gets a number, which may make it unfit" with scenarios {
+  long = "x".repeat(243)
+  paths: List<Text> = [
+    "회의록.hwp",
+    "È¸ÀÇ·Ï.hwp",
+    "╚╕└╟╖╧.hwp",
+    "È¸ÀÇ·Ï (2).hwp",
+    "¿¹»ê¾È",
+    "┐╣╗Ω╛╚",
+    "2011.05 축제/a.txt",
+    "2011.05 ÃàÁ¦/a.txt",
+    "»çÁø\\1.jpg",
+    "{long}사진.jpg",
+    "{long}»çÁø.jpg",
+  ]
+  plan: List<Text> = [
+    `$'2011.05 \xc3\x83\xc3\xa0\xc3\x81\xc2\xa6' -> 2011.05 축제 (2)`,
+    `# unfit $'` + long + `\xc2\xbb\xc3\xa7\xc3\x81\xc3\xb8.jpg' -> ` + long + "사진 (2).jpg",
+    `$'\xc2\xbb\xc3\xa7\xc3\x81\xc3\xb8\x5c1.jpg' -> 사진\u{5c}1.jpg`,
+    `$'\xc2\xbf\xc2\xb9\xc2\xbb\xc3\xaa\xc2\xbe\xc3\x88' -> 예산안`,
+    `$'\xe2\x94\x90\xe2\x95\xa3\xe2\x95\x97\xce\xa9\xe2\x95\x9b\xe2\x95\x9a' -> 예산안 (2)`,
+    `$'\xc3\x88\xc2\xb8\xc3\x80\xc3\x87\xc2\xb7\xc3\x8f (2).hwp' -> 회의록 (2).hwp`,
+    `$'\xc3\x88\xc2\xb8\xc3\x80\xc3\x87\xc2\xb7\xc3\x8f.hwp' -> 회의록 (3).hwp`,
+    `$'\xe2\x95\x9a\xe2\x95\x95\xe2\x94\x94\xe2\x95\x9f\xe2\x95\x96\xe2\x95\xa7.hwp' -> 회의록 (4).hwp`,
+  ]
+  with_archive(paths.map(path => concat([path])), () => {
+    write_file("table.txt", plan_table)
+    expect run_command("--table table.txt --plan club") == CommandResult { stdout: text_of(plan) }
+  })
+}
+
 test "a plan of part of the archive isn't a success" with scenarios {
   with_archive([in_cp949("locked/회의"), in_cp949("예산")], () => {
     file_details.chmod("club/locked", 0)
