@@ -18,7 +18,7 @@ pub fn escape_bytes(bytes: [u8]) -> Text {
 
   var escaped = ""
   for byte in bytes {
-    if byte is ' '..='~' and byte is not '\\' | '\'' {
+    if is_plain_byte(byte) {
       escaped.push_char(Char(byte))
     } else {
       escaped.add("\\x{Int(byte).hex(2)}")
@@ -28,6 +28,25 @@ pub fn escape_bytes(bytes: [u8]) -> Text {
   escaped
 }
 
+fn is_plain_byte(byte: u8) -> Bool { byte is ' '..='~' and byte is not '\\' | '\'' }
+
+// Reverses `escape_bytes`. Any byte may be escaped, and those that it escapes have to be.
+pub fn unescape_bytes(escaped: [u8]) -> List<u8>? {
+  var bytes = List<u8>(), rest = escaped
+  while rest.first() is some(byte) {
+    if rest.strip_prefix(`\x`) is some(digits) {
+      bytes.push(try u8.of(try (try digits.slice(0, 2)).parse_digits(16)))
+      rest = digits[2..]
+    } else {
+      if not is_plain_byte(byte) { return none }
+      bytes.push(byte)
+      rest = rest[1..]
+    }
+  }
+
+  bytes
+}
+
 // Writes each character that's invisible, or that a terminal would act on, as \u{N}. So too the
 // backslash, and the slash, which would pass for a folder.
 pub fn escape_text(text: Str) -> Text {
@@ -35,8 +54,7 @@ pub fn escape_text(text: Str) -> Text {
 
   var escaped = ""
   for char in text.chars {
-    is_visible = unicode.is_printable(char) and not unicode.is_default_ignorable(char)
-    if is_visible and not char.is_unsafe_to_print() and char is not '\\' | '/' {
+    if is_plain_char(char) and char != '/' {
       escaped.push_char(char)
     } else {
       escaped.add("\\u\{{Int(char).hex(2)}}")
@@ -44,4 +62,24 @@ pub fn escape_text(text: Str) -> Text {
   }
 
   escaped
+}
+
+fn is_plain_char(char: Char) -> Bool {
+  is_visible = unicode.is_printable(char) and not unicode.is_default_ignorable(char)
+  is_visible and not char.is_unsafe_to_print() and char != '\\'
+}
+
+// Reverses `escape_text`. Any character may be escaped, and a backslash or an invisible one has to
+// be.
+pub fn unescape_text(escaped: Str) -> Text? {
+  var text = "", rest = escaped
+  loop {
+    (plain, escape) = rest.cut_text(`\u{`)
+    if not plain.chars.all(char => is_plain_char(char)) { return none }
+    text.add(plain)
+
+    (digits, following) = (escape else return text).cut('}')
+    text.push_char(try Char.of(try u32.of(try digits.parse_digits(16))))
+    rest = try following
+  }
 }

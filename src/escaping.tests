@@ -5,6 +5,7 @@ test "escaped bytes are printable, and can be turned back" (bytes: List<u8>) {
   escaped = escape_bytes(bytes)
   expect escaped.bytes.all(byte => byte is ' '..='~')
   expect escaped.replace("%", "%25").replace(`\x`, "%").bytes.percent_decode() == bytes
+  expect unescape_bytes(escaped) == bytes
 }
 
 expect escape_text("회의록 (é).hwp") == "회의록 (é).hwp"
@@ -50,13 +51,14 @@ fn spell(pieces: [Piece]) -> Text { pieces.map(piece => piece.text).join("") }
 test "escaped text can be read back" (text: Text, pieces: List<Piece>) {
   name = text + spell(pieces)
   expect unescape(escape_text(name)) == name
+  expect unescape_text(escape_text(name)) == name
 }
 
 test "every character can be read back, and is safe to print" {
   for code_point in 0..=0x10ffff {
     char = Char.of(u32(code_point)) else continue
     escaped = escape_text("{char}")
-    expect unescape(escaped) == "{char}"
+    expect unescape(escaped) == "{char}" and unescape_text(escaped) == "{char}"
     expect not escaped.chars.any(shown => shown.is_unsafe_to_print() or shown == '/')
   }
 }
@@ -73,4 +75,30 @@ test "different texts stay different" (first: List<Piece>, second: List<Piece>) 
 test "no text passes for an unreadable name" (bytes: List<u8>) {
   shown = escape_bytes(bytes + [0xff])
   expect unescape(shown) is none and escape_text(shown) != shown
+}
+
+expect unescape_bytes(`\x61\xC8b`) == ['a', 0xc8, 'b']
+expect unescape_text(`\u{61}\u{AC00}}`) == "a가}"
+
+test "bytes that are escaped in another way aren't read" {
+  escaped = each(`\`, `\x`, `\x4`, `\x4g`, `\x+4`, `\n`, `\\`, `\'`, "'", "\t", "é")
+  expect unescape_bytes(escaped) is none
+}
+
+test "text that's escaped in another way isn't read" {
+  escaped = each(
+    `\`,
+    `\\`,
+    `\x41`,
+    `\u41`,
+    `\u{41`,
+    `\u{}`,
+    `\u{+41}`,
+    `\u{d800}`,
+    `\u{110000}`,
+    `\u{100000041}`,
+    "a\t",
+    "\u{3164}",
+  )
+  expect unescape_text(escaped) is none
 }
