@@ -1,4 +1,6 @@
-// What a plan of renames may say.
+// Reads a plan of renames, and refuses one that isn't safe to carry out and to undo.
+import ./archive { Item, item_at }
+import ./escaping { unescape_bytes, unescape_text }
 
 const max_name_bytes = 255
 
@@ -14,15 +16,61 @@ pub fn is_fit(name: [u8]) -> Bool {
   not name.has('/') and not name.has(0)
 }
 
-test is_fit {
-  "a"             => true
-  "..."           => true
-  " "             => true
-  "가".repeat(85) => true
-  "a".repeat(256) => false
-  ""              => false
-  "."             => false
-  ".."            => false
-  "a/b"           => false
-  "a\0"           => false
+// One line of a plan. `item` is the file as it was surveyed.
+pub data Rename { line_number: Int, item: Item, new_name: List<u8> }
+
+// `users` has the position of the rename that uses each name in each folder, as old or as new.
+pub type Plan { pub readonly renames: List<Rename>, users: Map<(List<u8>, List<u8>), Int> }
+
+pub type Problem = malformed | unfit_old | unfit_new | shares_name(line_number: Int)
+
+pub fn Problem.message(self) -> Text {
+  match self {
+    :malformed => "expected $'OLD' -> NEW, each escaped as the catalog would"
+    :unfit_old => "a part of OLD {unfit_reasons}"
+    :unfit_new => "NEW {unfit_reasons}"
+    :shares_name(other) => "line {other} uses one of these names in the same folder"
+  }
+}
+
+const unfit_reasons = "is empty, . or .., is over 255 bytes, or has a slash or a zero byte"
+
+pub data BadPlan { line_number: Int, problem: Problem }
+
+pub fn parse(file: [u8]) -> Plan {
+  var plan = Plan { renames: [], users: Map() }
+  for index, line in (file.strip_prefix("\u{feff}") else file).lines() {
+    if line.trim().is_empty() or line.starts_with("#") { continue }
+
+    line_number = index + 1
+    plan.add(parse_line(line, line_number)) catch problem { fail BadPlan { line_number, problem } }
+  }
+
+  plan
+}
+
+fn parse_line(line: [u8], line_number: Int) -> Rename {
+  (path, new_name) = split_line(line) else fail Problem.malformed
+  if not path.split('/').all(name => is_fit(name)) { fail Problem.unfit_old }
+  if not is_fit(new_name) { fail Problem.unfit_new }
+  Rename { line_number, item: item_at(path), new_name: new_name.into_bytes() }
+}
+
+// OLD has no quote in it, so NEW may have anything that looks like an arrow.
+fn split_line(line: [u8]) -> (List<u8>, Text)? {
+  (path, new_name) = (try (try line.utf8()).strip_prefix("$'")).cut_text("' -> ")
+  (try unescape_bytes(path), try unescape_text(try new_name))
+}
+
+// No rename frees or takes a name that another needs, so they can be made or undone in any order.
+fn Plan.add(edit self, take rename: Rename) {
+  old_key = (rename.item.folder, rename.item.name)
+  new_key = (rename.item.folder, rename.new_name)
+  if (@users.get(old_key) else @users.get(new_key)) is some(other) {
+    fail Problem.shares_name(@renames[other].line_number)
+  }
+
+  @users[old_key] = @renames.size
+  @users[new_key] = @renames.size
+  @renames.push(rename)
 }

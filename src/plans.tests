@@ -1,0 +1,94 @@
+import ./escaping { escape_bytes, escape_text }
+
+test is_fit {
+  "a"             => true
+  "..."           => true
+  " "             => true
+  "가".repeat(85) => true
+  "a".repeat(256) => false
+  ""              => false
+  "."             => false
+  ".."            => false
+  "a/b"           => false
+  "a\0"           => false
+}
+
+fn renames_in(file: [u8]) -> List<(Int, List<u8>, List<u8>)> {
+  parse(file).renames.map(rename => (rename.line_number, rename.item.path(), rename.new_name))
+}
+
+test "comments and blank lines are skipped, but counted" {
+  ending = each("\n", "\r\n")
+  file = concat(["\u{feff}# ", [0xff], ending, ending, " \t", ending, "$'a/b' -> c", ending])
+  expect renames_in(file) == [(4, concat(["a/b"]), concat(["c"]))]
+  expect renames_in("").is_empty()
+}
+
+test "all that follows the first arrow is the new name" {
+  name = each("six -> 6.txt", "$'a' -> b", " a ", "# a", "...")
+  expect renames_in("$'1 -> 2' -> {name}") == [(1, concat(["1 -> 2"]), concat([name]))]
+}
+
+test "any fit names can be written in a plan, and are read back" (bytes: List<u8>, text: Text) {
+  file = "$'a/{escape_bytes(bytes)}' -> {escape_text(text)}\n"
+  if bytes.split('/').all(name => is_fit(name)) and is_fit(text) {
+    expect renames_in(file) == [(1, concat(["a/", bytes]), concat([text]))]
+  } else {
+    expect parse(file) fails BadPlan { line_number: 1, problem: :unfit_old | :unfit_new }
+  }
+}
+
+test "a line of another form is refused" {
+  line = each(
+    "a -> b",
+    "$'a'",
+    "$'a' ->",
+    "$'a'-> b",
+    " $'a' -> b",
+    " # a",
+    "$'a -> b",
+    "$'a'b' -> c",
+    "doubtful $'a' -> b",
+    "$'é' -> b",
+    `$'a\n' -> b`,
+    `$'a' -> b\c`,
+    "$'a' -> b\rc",
+    "$'a' -> b\0",
+  )
+  expect parse("$'x' -> y\n{line}\n") fails BadPlan { line_number: 2, problem: :malformed }
+}
+
+expect parse(concat(["$'a' -> ", [0xc8, 0xb8, 0xc0]])) fails BadPlan { problem: :malformed, .. }
+
+test "an unfit name is refused, however it's spelled" {
+  path = each(
+    "",
+    "/a",
+    "a/",
+    "a//b",
+    ".",
+    "./a",
+    "../a",
+    "a/..",
+    `\x2e\x2e\x2fa`,
+    `a\x00`,
+    "a".repeat(256) + "/b",
+  )
+  expect parse("$'{path}' -> b") fails BadPlan { line_number: 1, problem: :unfit_old }
+
+  name = each("", ".", "..", "../a", "a/b", `a\u{2f}b`, `\u{2e}`, `a\u{00}`, "가".repeat(86))
+  expect parse("$'a' -> {name}") fails BadPlan { line_number: 1, problem: :unfit_new }
+}
+
+test "two lines can't use one name in one folder, as old or as new" {
+  line = each("$'d/a' -> b", "$'d/a' -> c", "$'d/c' -> b", "$'d/b' -> c", `$'d/c' -> \u{61}`)
+  expect parse("$'d/a' -> b\n$'d' -> e\n{line}\n") fails BadPlan {
+    line_number: 3,
+    problem: :shares_name(1),
+  }
+}
+
+test "they can in two folders, or if the names only look the same" {
+  lines = ["$'a' -> a", "$'a/a' -> é", "$'b/a' -> é", "$'b/c' -> e\u{301}", "$'b/A' -> É"]
+  expect parse(lines.join("\n")).renames.size == 5
+}
