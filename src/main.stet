@@ -1,4 +1,4 @@
-// The namesurvey command. Only this module and src/archive touch the outside world.
+// The namesurvey command. Only this module, src/archive and src/renaming touch the outside world.
 import cli
 import io
 import system
@@ -8,23 +8,33 @@ import ./drafting
 import ./escaping { escape_bytes }
 import ./json_lines
 import ./mapping { BadLine, Mapping, NoTwoByteCodes }
+import ./plans { Plan }
+import ./renaming { Outcome }
 import ./survey { Entry }
 import ./vocabulary { Vocabulary }
 
-// The survey never changes a file.
-claim never uses files except [files.read]
+// The only change that's ever made to a file is a rename that replaces nothing.
+claim never uses files except [files.read, io.Folder.open_to_edit, io.Folder.rename_new]
 
-// Works out how each filename in an old Korean archive was encoded, and prints a catalog.
+// Works out how each filename in an old Korean archive was encoded, and prints a catalog, or
+// renames the files by a plan.
 data Options {
   archive: cli.File,
-  legacy_table: cli.File,  // the old encoding's mapping table, with lines such as 0xB0A1 0xAC00
-  words: List<cli.File>,   // more familiar words, in UTF-8
-  json: Bool,              // print a JSON object for each name, with all of its readings
-  plan: Bool,              // print a plan of renames in place of the catalog
-} where not (json and plan), "give only one of --plan and --json"
+  // the old encoding's mapping table, with lines such as 0xB0A1 0xAC00 (required for a survey)
+  legacy_table: cli.File?,
+  words: List<cli.File>,  // more familiar words, in UTF-8
+  json: Bool,             // print a JSON object for each name, with all of its readings
+  plan: Bool,             // print a plan of renames in place of the catalog
+  apply: cli.File?,       // rename the files as PLAN says
+}
+  where [json, plan, apply is not none].count(is_given => is_given) <= 1,
+    "give only one of --plan, --apply and --json"
 
 Options is cli.Cli {
-  archive as "FOLDER", legacy_table as "-t --table FILE", words as "-w --words FILE"
+  archive as "FOLDER",
+  legacy_table as "-t --table FILE",
+  words as "-w --words FILE",
+  apply as "--apply PLAN"
 }
 
 table Exit    | code: u8 {
@@ -78,6 +88,13 @@ fn load_vocabulary(files: [cli.File]) -> Vocabulary {
   words
 }
 
+fn load_plan(file: cli.File) -> Plan {
+  bytes = read_input(file)
+  plans.parse(bytes) catch bad {
+    fail BadInput { message: "{file.text()}: line {bad.line_number}: {bad.problem.message()}" }
+  }
+}
+
 fn format_row(row: Row, entries: [Entry], as_json: Bool) -> Text {
   // The claims below call this too, so they wouldn't notice a row written with the wrong entry.
   claim if as_json { result == json_lines.format_row(row, entries[row.entry]) }
@@ -104,7 +121,10 @@ fn print_plan(lines: [drafting.Line], entries: [Entry]) {
   io.with_stdout(add => for line in lines { add(drafting.format_line(line, entries)) })
 }
 
-fn run(options: Options) -> u8 {
+fn run_survey(options: Options, legacy_table: cli.File) -> u8 {
+  // The survey never changes a file.
+  claim never uses files except [files.read]
+
   // A run succeeds only if the listing had no gap.
   claim if succeeds and result == 0 {
     any archive.list(_) returned listing { listing.gaps.is_empty() }
@@ -126,7 +146,7 @@ fn run(options: Options) -> u8 {
     }
   }
 
-  legacy = load_table(options.legacy_table)
+  legacy = load_table(legacy_table)
   words = load_vocabulary(options.words)
   listing = archive.list(options.archive.path())
   entries = survey.survey(listing.items, legacy, words)
@@ -142,6 +162,36 @@ fn run(options: Options) -> u8 {
   }
 
   report_gaps(listing.gaps)
+}
+
+fn report_outcomes(plan: Plan, outcomes: [Outcome]) -> u8 {
+  for i, outcome in outcomes {
+    :failed(obstacle) = outcome else continue
+    path = escape_bytes(plan.renames[i].item.path())
+    _ = report(:incomplete, "couldn't rename $'{path}': {obstacle.message()}")
+  }
+
+  renamed = outcomes.count(outcome => outcome is :renamed)
+  done = outcomes.count(outcome => outcome is :already_done)
+  failed = outcomes.count(outcome => outcome is :failed(_))
+  io.with_stdout(add => add("{renamed} renamed, {done} already done, {failed} failed\n")) catch e {
+    return report(:output_lost, "the counts were lost: {e}")
+  }
+
+  if failed == 0 { Exit.complete.code } else { Exit.incomplete.code }
+}
+
+fn run_plan(file: cli.File, folder: Path) -> u8 {
+  plan = load_plan(file)
+  report_outcomes(plan, renaming.carry_out(plan, folder))
+}
+
+fn run(options: Options) -> u8 {
+  if options.apply is some(file) { return run_plan(file, options.archive.path()) }
+
+  legacy_table = options.legacy_table
+    else fail BadInput { message: "--table is needed (see --help)" }
+  run_survey(options, legacy_table)
 }
 
 fn main() -> u8 {

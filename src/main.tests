@@ -3,7 +3,9 @@ import file_details
 import io
 import sim
 import unicode
-import server/scenarios { CommandResult, main_host, run_command, start_command, write_file }
+import server/scenarios {
+  CommandResult, main_host, read_file, run_command, start_command, write_file,
+}
 import ./samples { in_cp949, table_file }
 
 // Runs a scene on a machine that has the table cp949, and an empty file at each of these paths,
@@ -326,6 +328,10 @@ test "bad input is refused before anything is printed" with scenarios {
     ("-t nothing club", `"nothing": no such file or folder`),
     ("-t club/a club", "club/a: the table has no two-byte codes"),
     ("-t bad club", "bad: line 2: expected a code and a character, such as 0xB0A1 0xAC00"),
+    ("club", "--table is needed (see --help)"),
+    ("--plan club", "--table is needed (see --help)"),
+    ("--apply nothing club", `"nothing": no such file or folder`),
+    ("--apply club/a nowhere", `"nowhere": no such file or folder`),
     ("-t cp949 -w bad club", "bad: the words aren't UTF-8"),
   )
   with_archive([concat(["a"])], () => {
@@ -452,9 +458,103 @@ test "a plan of part of the archive isn't a success" with scenarios {
 
 test "two jobs at once are bad input" with scenarios {
   with_archive([concat(["a"])], () => {
-    expect run_command("-t cp949 --plan --json club") == CommandResult {
+    jobs = each("--plan --json", "--plan --apply plan", "--json --apply plan")
+    write_file("plan", "$'a' -> b\n")
+    expect run_command("-t cp949 {jobs} club") == CommandResult {
       exit_code: 2,
-      stderr: "namesurvey: give only one of --plan and --json (see --help)\n",
+      stderr: "namesurvey: give only one of --plan, --apply and --json (see --help)\n",
     }
+
+    expect paths_on_disk() == ["a"]
+  })
+}
+
+const corrected_plan: List<Text> = [
+  `# Checked by hand.`,
+  `$'2004 \xc3\x87\xc3\x90\xc2\xbb\xc3\xbd\xc3\x88\xc2\xb8' -> 2004 학생회`,
+  `$'2004 \xc3\x87\xc3\x90\xc2\xbb\xc3\xbd\xc3\x88\xc2\xb8/\xc2\xbf\xc2\xb9\xc2\xbb\xc3\xaa\xc2\xbe\xc3\x88.xls' -> 2004 예산안.xls`,
+  `$'2004 \xc3\x87\xc3\x90\xc2\xbb\xc3\xbd\xc3\x88\xc2\xb8/\xc3\x83\xc2\xa5.hwp' -> 책.hwp`,
+  `$'2004 \xc3\x87\xc3\x90\xc2\xbb\xc3\xbd\xc3\x88\xc2\xb8/\xc2\xbb\xc3\xa7\xc3\x81\xc3\xb8' -> 사진`,
+  `$'2004 \xc3\x87\xc3\x90\xc2\xbb\xc3\xbd\xc3\x88\xc2\xb8/\xc2\xbb\xc3\xa7\xc3\x81\xc3\xb8/\xe2\x94\x9c\xce\xb1\xe2\x94\xb4\xc2\xaa \x2704.jpg' -> 축제 '04.jpg`,
+  "",
+  `$'misc/\xc3\xa9.txt' -> 챕.txt`,
+  `# doubtful $'misc/\xc3\x88\xc2\xb8\xc3\x80\xc3\x87\xc2\xb7\xc3\x8f_\xec\xb5\x9c\xec\xa2\x85.hwp' -> 회의록_최종.hwp`,
+  `$'old/\xc3\xa5.hwp' -> 책.hwp`,
+  `$'old/\xe1\x84\x80\xe1\x85\xa9\xe1\x86\xbc\xe1\x84\x8b\xe1\x85\xa3\xe1\x86\xa8.pdf' -> 공약.pdf`,
+]
+
+const renamed_club_catalog: List<Text> = [
+  `clear       utf-8                   2004 학생회/`,
+  `clear       utf-8                   2004 학생회/2004 예산안.xls`,
+  `clear       ascii                   2004 학생회/index.html`,
+  `clear       utf-8                   2004 학생회/사진/`,
+  `clear       utf-8                   2004 학생회/사진/축제 '04.jpg`,
+  `clear       utf-8                   2004 학생회/책.hwp`,
+  `clear       utf-8                   2004 학생회/회의록.hwp`,
+  `clear       ascii                   misc/`,
+  `doubtful    utf-8                   misc/È¸ÀÇ·Ï_최종.hwp`,
+  `  bytes                             $'misc/\xc3\x88\xc2\xb8\xc3\x80\xc3\x87\xc2\xb7\xc3\x8f_\xec\xb5\x9c\xec\xa2\x85.hwp'`,
+  `doubtful    utf-8                   misc/챕.txt`,
+  `  or        utf-8 as legacy         é.txt`,
+  `  bytes                             $'misc/\xec\xb1\x95.txt'`,
+  `clear       ascii                   old/`,
+  `clear       utf-8                   old/공약.pdf`,
+  `clear       utf-8                   old/책.hwp`,
+]
+
+test "a corrected plan is carried out" with scenarios {
+  with_garbled_club(() => {
+    write_file("plan.txt", text_of(corrected_plan))
+    expect run_command("--apply plan.txt club")
+      == CommandResult { stdout: "8 renamed, 0 already done, 0 failed\n" }
+    expect run_command("--table table.txt club")
+      == CommandResult { stdout: text_of(renamed_club_catalog) }
+    expect run_command("--apply plan.txt club")
+      == CommandResult { stdout: "0 renamed, 8 already done, 0 failed\n" }
+  })
+}
+
+test "each line is renamed, already done or failed, and the others go on" with scenarios {
+  paths = ["A/one.txt", "A/2.txt", "b/3.txt", "c/x.txt", "4.txt", "kept.txt", "same.txt", "6.txt"]
+  plan: List<Text> = [
+    `$'a/1.txt' -> one.txt`,
+    `$'a' -> A`,
+    `$'a/2.txt' -> two.txt`,
+    `$'b' -> c`,
+    `$'b/3.txt' -> three.txt`,
+    `$'4.txt' -> kept.txt`,
+    `$'gone.txt' -> five.txt`,
+    `$'same.txt' -> same.txt`,
+    `$'6.txt' -> six -> 6.txt`,
+  ]
+  with_archive([], () => {
+    for path in paths { write_file("club/{path}", path) }
+    write_file("plan.txt", text_of(plan))
+    expect run_command("--apply plan.txt club") == CommandResult {
+      exit_code: 1,
+      stdout: "2 renamed, 3 already done, 4 failed\n",
+      stderr: text_of([
+        "namesurvey: couldn't rename $'b': both names are there",
+        "namesurvey: couldn't rename $'b/3.txt': both names of a folder above it are there",
+        "namesurvey: couldn't rename $'4.txt': both names are there",
+        "namesurvey: couldn't rename $'gone.txt': neither name is there",
+      ]),
+    }
+
+    for path in paths {
+      now = path.replace("A/2", "A/two").replace("6", "six -> 6")
+      expect read_file("club/{now}") == path
+    }
+  })
+}
+
+test "a bad line stops the whole plan before anything is renamed" with scenarios {
+  with_archive([concat(["a.txt"])], () => {
+    write_file("other.txt", "other")
+    write_file("plan.txt", "$'a.txt' -> b.txt\n# Not in my archive:\n$'../other.txt' -> c.txt\n")
+    result = run_command("--apply plan.txt club")
+    expect result.exit_code == 2 and result.stdout == ""
+    expect result.stderr.starts_with("namesurvey: plan.txt: line 3: a part of OLD is ")
+    expect paths_on_disk() == ["a.txt"] and read_file("other.txt") == "other"
   })
 }

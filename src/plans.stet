@@ -22,6 +22,12 @@ pub data Rename { line_number: Int, item: Item, new_name: List<u8> }
 // `users` has the position of the rename that uses each name in each folder, as old or as new.
 pub type Plan { pub readonly renames: List<Rename>, users: Map<(List<u8>, List<u8>), Int> }
 
+// Returns the name that the plan gives a surveyed file, which is its own if no line renames it.
+pub fn Plan.new_name_of(self, item: Item) -> [u8] {
+  user = @users.get((item.folder, item.name)) else return item.name
+  if @renames[user].item.name == item.name { @renames[user].new_name } else { item.name }
+}
+
 pub type Problem = malformed | unfit_old | unfit_new | shares_name(line_number: Int)
 
 pub fn Problem.message(self) -> Text {

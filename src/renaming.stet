@@ -1,0 +1,84 @@
+// Carries out a plan. Nothing is recorded between runs, since the names on disk say what's left.
+import io
+import system { FsError, decode_file_name }
+import ./archive { Item, item_at }
+import ./plans { Plan, Rename }
+
+pub type Outcome = renamed | already_done | failed(Obstacle)
+
+pub type Obstacle = both_names | neither_name | both_names_above | link_above | refused(FsError)
+
+pub fn Obstacle.message(self) -> Text {
+  match self {
+    :both_names => "both names are there"
+    :neither_name => "neither name is there"
+    :both_names_above => "both names of a folder above it are there"
+    :link_above => "the path leads through a link"
+    :refused(reason) => "{reason}"
+  }
+}
+
+// Returns the outcome of each of the plan's renames. `path` may itself be a link.
+pub fn carry_out(plan: Plan, path: Path) -> List<Outcome> {
+  top = io.Folder.open_to_edit(path)
+
+  // The deepest go first, so that each finds the folders above it as they were before this run.
+  var order = List.filled_by(plan.renames.size, i => i)
+  order.sort_by_int(i => -plan.renames[i].item.path().count(byte => byte == '/'))
+
+  var outcomes = order.map(i => (i, attempt(plan.renames[i], plan, top)))
+  outcomes.sort_by_int(((i, _)) => i)
+  outcomes.map(((_, outcome)) => outcome)
+}
+
+fn attempt(rename: Rename, plan: Plan, top: io.Folder) -> Outcome {
+  rename_below(top, rename, plan) catch e {
+    :failed(match e {
+      Obstacle(obstacle) => obstacle
+      io.Error(error) => if error.reason is :link { :link_above } else { :refused(error.reason) }
+    })
+  }
+}
+
+// Goes down by open handles, so it follows no link, and reaches paths longer than PATH_MAX.
+fn rename_below(top: io.Folder, rename: Rename, plan: Plan) -> Outcome {
+  path = rename.item.path()
+  var reached: io.Folder? = none
+  for end, byte in path {
+    if byte == '/' {
+      reached = enter(reached else top, item_at(path[..end]), plan)
+    }
+  }
+
+  rename_in(reached else top, rename)
+}
+
+// Opens a surveyed folder, under whichever name it has now.
+fn enter(parent: io.Folder, folder: Item, plan: Plan) -> io.Folder {
+  name = present_name(parent, folder.name, plan.new_name_of(folder)) catch Obstacle.both_names {
+    fail Obstacle.both_names_above
+  }
+
+  parent.subfolder(decode_file_name(name))
+}
+
+fn rename_in(folder: io.Folder, rename: Rename) -> Outcome {
+  present = present_name(folder, rename.item.name, rename.new_name)
+  if present == rename.new_name { return :already_done }
+
+  // This replaces nothing, even if the name has been taken since it was looked for.
+  folder.rename_new(decode_file_name(present), decode_file_name(rename.new_name), durable: false)
+  :renamed
+}
+
+// Returns whichever of its two names a file has now.
+fn present_name(folder: io.Folder, old_name: [u8], new_name: [u8]) -> [u8] {
+  has_old = folder.exists(decode_file_name(old_name))
+  has_new = new_name != old_name and folder.exists(decode_file_name(new_name))
+  match (has_old, has_new) {
+    (true, false) => old_name
+    (false, true) => new_name
+    (true, true) => fail Obstacle.both_names
+    (false, false) => fail Obstacle.neither_name
+  }
+}
