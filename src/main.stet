@@ -9,7 +9,7 @@ import ./escaping { escape_bytes }
 import ./json_lines
 import ./mapping { BadLine, Mapping, NoTwoByteCodes }
 import ./plans { Plan }
-import ./renaming { Outcome }
+import ./renaming { Direction, Outcome }
 import ./survey { Entry }
 import ./vocabulary { Vocabulary }
 
@@ -26,15 +26,17 @@ data Options {
   json: Bool,             // print a JSON object for each name, with all of its readings
   plan: Bool,             // print a plan of renames in place of the catalog
   apply: cli.File?,       // rename the files as PLAN says
+  undo: cli.File?,        // give the files that PLAN renamed their old names back
 }
-  where [json, plan, apply is not none].count(is_given => is_given) <= 1,
-    "give only one of --plan, --apply and --json"
+  where [json, plan, apply is not none, undo is not none].count(is_given => is_given) <= 1,
+    "give only one of --plan, --apply, --undo and --json"
 
 Options is cli.Cli {
   archive as "FOLDER",
   legacy_table as "-t --table FILE",
   words as "-w --words FILE",
-  apply as "--apply PLAN"
+  apply as "--apply PLAN",
+  undo as "--undo PLAN"
 }
 
 table Exit    | code: u8 {
@@ -181,13 +183,14 @@ fn report_outcomes(plan: Plan, outcomes: [Outcome]) -> u8 {
   if failed == 0 { Exit.complete.code } else { Exit.incomplete.code }
 }
 
-fn run_plan(file: cli.File, folder: Path) -> u8 {
+fn run_plan(file: cli.File, direction: Direction, folder: Path) -> u8 {
   plan = load_plan(file)
-  report_outcomes(plan, renaming.carry_out(plan, folder))
+  report_outcomes(plan, renaming.carry_out(plan, direction, folder))
 }
 
 fn run(options: Options) -> u8 {
-  if options.apply is some(file) { return run_plan(file, options.archive.path()) }
+  if options.apply is some(file) { return run_plan(file, :apply, options.archive.path()) }
+  if options.undo is some(file) { return run_plan(file, :undo, options.archive.path()) }
 
   legacy_table = options.legacy_table
     else fail BadInput { message: "--table is needed (see --help)" }

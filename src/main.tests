@@ -458,11 +458,18 @@ test "a plan of part of the archive isn't a success" with scenarios {
 
 test "two jobs at once are bad input" with scenarios {
   with_archive([concat(["a"])], () => {
-    jobs = each("--plan --json", "--plan --apply plan", "--json --apply plan")
+    jobs = each(
+      "--plan --json",
+      "--plan --apply plan",
+      "--json --apply plan",
+      "--plan --undo plan",
+      "--json --undo plan",
+      "--apply plan --undo plan",
+    )
     write_file("plan", "$'a' -> b\n")
     expect run_command("-t cp949 {jobs} club") == CommandResult {
       exit_code: 2,
-      stderr: "namesurvey: give only one of --plan, --apply and --json (see --help)\n",
+      stderr: "namesurvey: give only one of --plan, --apply, --undo and --json (see --help)\n",
     }
 
     expect paths_on_disk() == ["a"]
@@ -502,7 +509,7 @@ const renamed_club_catalog: List<Text> = [
   `clear       utf-8                   old/책.hwp`,
 ]
 
-test "a corrected plan is carried out" with scenarios {
+test "a corrected plan is carried out, and can be undone" with scenarios {
   with_garbled_club(() => {
     write_file("plan.txt", text_of(corrected_plan))
     expect run_command("--apply plan.txt club")
@@ -511,6 +518,11 @@ test "a corrected plan is carried out" with scenarios {
       == CommandResult { stdout: text_of(renamed_club_catalog) }
     expect run_command("--apply plan.txt club")
       == CommandResult { stdout: "0 renamed, 8 already done, 0 failed\n" }
+
+    expect run_command("--undo plan.txt club")
+      == CommandResult { stdout: "8 renamed, 0 already done, 0 failed\n" }
+    expect run_command("--table table.txt --plan club")
+      == CommandResult { stdout: text_of(garbled_club_plan) }
   })
 }
 
@@ -545,6 +557,13 @@ test "each line is renamed, already done or failed, and the others go on" with s
       now = path.replace("A/2", "A/two").replace("6", "six -> 6")
       expect read_file("club/{now}") == path
     }
+
+    // What an earlier run renamed is undone too.
+    undone = run_command("--undo plan.txt club")
+    expect undone.exit_code == 1 and undone.stdout == "4 renamed, 1 already done, 4 failed\n"
+    for path in paths {
+      expect read_file("club/" + path.replace("A/", "a/").replace("one", "1")) == path
+    }
   })
 }
 
@@ -552,7 +571,7 @@ test "a bad line stops the whole plan before anything is renamed" with scenarios
   with_archive([concat(["a.txt"])], () => {
     write_file("other.txt", "other")
     write_file("plan.txt", "$'a.txt' -> b.txt\n# Not in my archive:\n$'../other.txt' -> c.txt\n")
-    result = run_command("--apply plan.txt club")
+    result = run_command(each("--apply", "--undo") + " plan.txt club")
     expect result.exit_code == 2 and result.stdout == ""
     expect result.stderr.starts_with("namesurvey: plan.txt: line 3: a part of OLD is ")
     expect paths_on_disk() == ["a.txt"] and read_file("other.txt") == "other"

@@ -1,8 +1,11 @@
-// Carries out a plan. Nothing is recorded between runs, since the names on disk say what's left.
+// Applies or undoes a plan. Nothing is recorded between runs, since the names on disk say what's
+// left.
 import io
 import system { FsError, decode_file_name }
 import ./archive { Item, item_at }
 import ./plans { Plan, Rename }
+
+pub type Direction = apply | undo
 
 pub type Outcome = renamed | already_done | failed(Obstacle)
 
@@ -19,20 +22,20 @@ pub fn Obstacle.message(self) -> Text {
 }
 
 // Returns the outcome of each of the plan's renames. `path` may itself be a link.
-pub fn carry_out(plan: Plan, path: Path) -> List<Outcome> {
+pub fn carry_out(plan: Plan, direction: Direction, path: Path) -> List<Outcome> {
   top = io.Folder.open_to_edit(path)
 
   // The deepest go first, so that each finds the folders above it as they were before this run.
   var order = List.filled_by(plan.renames.size, i => i)
   order.sort_by_int(i => -plan.renames[i].item.path().count(byte => byte == '/'))
 
-  var outcomes = order.map(i => (i, attempt(plan.renames[i], plan, top)))
+  var outcomes = order.map(i => (i, attempt(top, plan.renames[i], plan, direction)))
   outcomes.sort_by_int(((i, _)) => i)
   outcomes.map(((_, outcome)) => outcome)
 }
 
-fn attempt(rename: Rename, plan: Plan, top: io.Folder) -> Outcome {
-  rename_below(top, rename, plan) catch e {
+fn attempt(top: io.Folder, rename: Rename, plan: Plan, direction: Direction) -> Outcome {
+  rename_below(top, rename, plan, direction) catch e {
     :failed(match e {
       Obstacle(obstacle) => obstacle
       io.Error(error) => if error.reason is :link { :link_above } else { :refused(error.reason) }
@@ -41,7 +44,7 @@ fn attempt(rename: Rename, plan: Plan, top: io.Folder) -> Outcome {
 }
 
 // Goes down by open handles, so it follows no link, and reaches paths longer than PATH_MAX.
-fn rename_below(top: io.Folder, rename: Rename, plan: Plan) -> Outcome {
+fn rename_below(top: io.Folder, rename: Rename, plan: Plan, direction: Direction) -> Outcome {
   path = rename.item.path()
   var reached: io.Folder? = none
   for end, byte in path {
@@ -50,7 +53,7 @@ fn rename_below(top: io.Folder, rename: Rename, plan: Plan) -> Outcome {
     }
   }
 
-  rename_in(reached else top, rename)
+  rename_in(reached else top, rename, direction)
 }
 
 // Opens a surveyed folder, under whichever name it has now.
@@ -62,12 +65,17 @@ fn enter(parent: io.Folder, folder: Item, plan: Plan) -> io.Folder {
   parent.subfolder(decode_file_name(name))
 }
 
-fn rename_in(folder: io.Folder, rename: Rename) -> Outcome {
+fn rename_in(folder: io.Folder, rename: Rename, direction: Direction) -> Outcome {
+  wanted = match direction {
+    :apply => rename.new_name
+    :undo => rename.item.name
+  }
+
   present = present_name(folder, rename.item.name, rename.new_name)
-  if present == rename.new_name { return :already_done }
+  if present == wanted { return :already_done }
 
   // This replaces nothing, even if the name has been taken since it was looked for.
-  folder.rename_new(decode_file_name(present), decode_file_name(rename.new_name), durable: false)
+  folder.rename_new(decode_file_name(present), decode_file_name(wanted), durable: false)
   :renamed
 }
 
