@@ -65,5 +65,5 @@ None.
   run gives its folder. Failures are reported at the end, in the plan's order.
 - `--apply` and `--undo` ignore `--table` and `--words`. They exit with 2 if PLAN or FOLDER can't be
   opened, and with 3 if their one line of output was lost.
-- Renames aren't synced to the disk, so a power cut may take some back. Running the plan again
-  finishes it.
+- A line that's counted as renamed or already done survives a power cut. If its folder can't be
+  synced, the line counts as failed, though the name may have changed.

@@ -14,7 +14,12 @@ import ./survey { Entry }
 import ./vocabulary { Vocabulary }
 
 // The only change that's ever made to a file is a rename that replaces nothing.
-claim never uses files except [files.read, io.Folder.open_to_edit, io.Folder.rename_new]
+claim never uses files except [
+  files.read,
+  io.Folder.open_to_edit,
+  io.Folder.rename_new,
+  io.Folder.sync,
+]
 
 // Works out how each filename in an old Korean archive was encoded, and prints a catalog, or
 // renames the files by a plan.

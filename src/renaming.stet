@@ -9,7 +9,13 @@ pub type Direction = apply | undo
 
 pub type Outcome = renamed | already_done | failed(Obstacle)
 
-pub type Obstacle = both_names | neither_name | both_names_above | link_above | refused(FsError)
+pub type Obstacle =
+  | both_names
+  | neither_name
+  | both_names_above
+  | link_above
+  | refused(FsError)
+  | not_synced(FsError)
 
 pub fn Obstacle.message(self) -> Text {
   match self {
@@ -18,6 +24,7 @@ pub fn Obstacle.message(self) -> Text {
     :both_names_above => "both names of a folder above it are there"
     :link_above => "the path leads through a link"
     :refused(reason) => "{reason}"
+    :not_synced(reason) => "the change may not be on the disk: {reason}"
   }
 }
 
@@ -29,13 +36,26 @@ pub fn carry_out(plan: Plan, direction: Direction, path: Path) -> List<Outcome> 
   var order = List.filled_by(plan.renames.size, i => i)
   order.sort_by_int(i => -plan.renames[i].item.path().count(byte => byte == '/'))
 
-  var outcomes = order.map(i => (i, attempt(top, plan.renames[i], plan, direction)))
-  outcomes.sort_by_int(((i, _)) => i)
-  outcomes.map(((_, outcome)) => outcome)
+  var attempts = order.map(i => (i, attempt(top, plan.renames[i], plan, direction)))
+  attempts.sort_by_int(((i, _)) => i)
+
+  // Each folder is synced once. A line that was already done counts, as its run may have been
+  // stopped.
+  var syncs = Map<List<u8>, Obstacle?>()
+  attempts.map(((i, outcome)) => {
+    if outcome is :failed(_) { return outcome }
+
+    item = plan.renames[i].item
+    failure = syncs.get_or_insert_by(item.folder, () => sync_folder_of(top, item, plan))
+    if failure is some(obstacle) { :failed(obstacle) } else { outcome }
+  })
 }
 
 fn attempt(top: io.Folder, rename: Rename, plan: Plan, direction: Direction) -> Outcome {
-  rename_below(top, rename, plan, direction) catch e {
+  {
+    folder = open_folder_of(top, rename.item, plan)
+    rename_in(folder else top, rename, direction)
+  } catch e {
     :failed(match e {
       Obstacle(obstacle) => obstacle
       io.Error(error) => if error.reason is :link { :link_above } else { :refused(error.reason) }
@@ -43,9 +63,24 @@ fn attempt(top: io.Folder, rename: Rename, plan: Plan, direction: Direction) -> 
   }
 }
 
-// Goes down by open handles, so it follows no link, and reaches paths longer than PATH_MAX.
-fn rename_below(top: io.Folder, rename: Rename, plan: Plan, direction: Direction) -> Outcome {
-  path = rename.item.path()
+// Returns what stopped the sync, if anything did.
+fn sync_folder_of(top: io.Folder, item: Item, plan: Plan) -> Obstacle? {
+  {
+    folder = open_folder_of(top, item, plan)
+    (folder else top).sync()
+    none
+  } catch e {
+    match e {
+      Obstacle(obstacle) => obstacle
+      io.Error(error) => :not_synced(error.reason)
+    }
+  }
+}
+
+// Opens the folder that holds a surveyed file, or returns none if that's `top`. It goes down by
+// open handles, so it follows no link, and reaches paths that are longer than PATH_MAX.
+fn open_folder_of(top: io.Folder, item: Item, plan: Plan) -> io.Folder? {
+  path = item.path()
   var reached: io.Folder? = none
   for end, byte in path {
     if byte == '/' {
@@ -53,7 +88,7 @@ fn rename_below(top: io.Folder, rename: Rename, plan: Plan, direction: Direction
     }
   }
 
-  rename_in(reached else top, rename, direction)
+  reached
 }
 
 // Opens a surveyed folder, under whichever name it has now.

@@ -37,6 +37,17 @@ test "a folder that the system won't rename still has its contents renamed" {
   expect io.exists("club/locked/a/B")
 }
 
+test "a line fails if its folder can't be synced, unless the disk never syncs folders" {
+  make_file("a")
+  make_file("b/c")
+  lines: List<Text> = ["$'a' -> A", "$'b/c' -> C"]
+  Fs.failing_syncs = 1
+  expect outcomes_of(lines) == [:failed(:not_synced(:other)), :renamed]
+
+  Fs.can_sync_folders = false
+  expect outcomes_of(lines, :undo) == [:renamed, :renamed]
+}
+
 test "a line that keeps a name fails if there's no such file" {
   make_file("a/b")
   expect outcomes_of(["$'a' -> a", "$'a/b' -> c", "$'d' -> d"])
