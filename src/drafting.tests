@@ -162,3 +162,30 @@ test "names are given out as a plain search gives them" (drawn: List<Drawn>) {
   in_order = rows.filter(row => row.entry > 0).map(row => files[row.entry - 1])
   expect new_names_of([item_at("a", :folder)] + items) == model_names(in_order)
 }
+
+test "a drafted plan is read back, and so is any reading that's chosen from it" (
+  texts: List<Text>,
+  raw_names: List<List<u8>>,
+) {
+  names = Set.of(
+    raw_names
+      + texts.map(text => concat([in_cp949("예산"), text]))
+      + texts.map(text => concat([text, "é"]))
+  )
+  items = names.keys().filter(name => is_fit(name)).map(name => item_at(name))
+  entries = survey.survey(items, cp949, words)
+  lines = draft(catalog.arrange(entries), entries)
+
+  plan = plans.parse(lines.map(line => format_line(line, entries)).join(""))
+  expect plan.renames.map(rename => (rename.item, rename.new_name))
+    == lines
+      .filter(line => line.kind is :rename)
+      .map(line => (items[line.entry], concat([line.new_name else ""])))
+
+  for line in lines {
+    if line.kind is :doubtful | :ambiguous and line.new_name is some(name) and is_fit(name) {
+      chosen = format_line(line, entries).trim_prefix("# {line.kind.name} ")
+      expect plans.parse(chosen).renames.map(rename => rename.new_name) == [concat([name])]
+    }
+  }
+}
