@@ -9,7 +9,7 @@ import ./escaping { escape_bytes }
 import ./json_lines
 import ./mapping { BadLine, Mapping, NoTwoByteCodes }
 import ./plans { Plan }
-import ./renaming { Direction, Outcome }
+import ./renaming { Attempt, Direction }
 import ./survey { Entry }
 import ./vocabulary { Vocabulary }
 
@@ -171,16 +171,16 @@ fn run_survey(options: Options, legacy_table: cli.File) -> u8 {
   report_gaps(listing.gaps)
 }
 
-fn report_outcomes(plan: Plan, outcomes: [Outcome]) -> u8 {
-  for i, outcome in outcomes {
-    :failed(obstacle) = outcome else continue
-    path = escape_bytes(plan.renames[i].item.path())
+fn report_attempts(attempts: [Attempt]) -> u8 {
+  for attempt in attempts {
+    :failed(obstacle) = attempt.outcome else continue
+    path = escape_bytes(attempt.rename.item.path())
     _ = report(:incomplete, "couldn't rename $'{path}': {obstacle.message()}")
   }
 
-  renamed = outcomes.count(outcome => outcome is :renamed)
-  done = outcomes.count(outcome => outcome is :already_done)
-  failed = outcomes.count(outcome => outcome is :failed(_))
+  renamed = attempts.count(attempt => attempt.outcome is :renamed)
+  done = attempts.count(attempt => attempt.outcome is :already_done)
+  failed = attempts.count(attempt => attempt.outcome is :failed(_))
   io.with_stdout(add => add("{renamed} renamed, {done} already done, {failed} failed\n")) catch e {
     return report(:output_lost, "the counts were lost: {e}")
   }
@@ -190,7 +190,7 @@ fn report_outcomes(plan: Plan, outcomes: [Outcome]) -> u8 {
 
 fn run_plan(file: cli.File, direction: Direction, folder: Path) -> u8 {
   plan = load_plan(file)
-  report_outcomes(plan, renaming.carry_out(plan, direction, folder))
+  report_attempts(renaming.carry_out(plan, direction, folder))
 }
 
 fn run(options: Options) -> u8 {

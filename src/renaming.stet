@@ -28,62 +28,64 @@ pub fn Obstacle.message(self) -> Text {
   }
 }
 
-// Returns the outcome of each of the plan's renames. `path` may itself be a link.
-pub fn carry_out(plan: Plan, direction: Direction, path: Path) -> List<Outcome> {
+pub data Attempt { rename: Rename, outcome: Outcome }
+
+// Returns an attempt for each of the plan's renames, in order. `path` may itself be a link.
+pub fn carry_out(plan: Plan, direction: Direction, path: Path) -> List<Attempt> {
   top = io.Folder.open_to_edit(path)
 
-  // The deepest go first, so that each finds the folders above it as they were before this run.
-  var order = List.filled_by(plan.renames.size, i => i)
-  order.sort_by_int(i => -plan.renames[i].item.path().count(byte => byte == '/'))
+  // A folder's contents go first, so they find the folders above them as they were before this run.
+  var folders = plan.renames.group_by(rename => rename.item.folder).entry_list()
+  folders.sort_by_int(folder => -folder.key.size)
+  var attempts =
+    folders.flat_map(folder => { attempt_all(top, folder.key, folder.value, plan, direction) })
 
-  var attempts = order.map(i => (i, attempt(top, plan.renames[i], plan, direction)))
-  attempts.sort_by_int(((i, _)) => i)
+  // Syncs are quicker once all the renames are made. A line that was already done needs one too,
+  // since the run that did it may have been stopped.
+  var sync_failures = Map<List<u8>, Obstacle?>()
+  for edit attempt in attempts {
+    if attempt.outcome is :failed(_) { continue }
 
-  // Each folder is synced once. A line that was already done counts, as its run may have been
-  // stopped.
-  var syncs = Map<List<u8>, Obstacle?>()
-  attempts.map(((i, outcome)) => {
-    if outcome is :failed(_) { return outcome }
+    folder = attempt.rename.item.folder
+    failure = sync_failures.get_or_insert_by(folder, () => try_to_sync(top, folder, plan))
+    if failure is some(obstacle) { attempt.outcome = :failed(obstacle) }
+  }
 
-    item = plan.renames[i].item
-    failure = syncs.get_or_insert_by(item.folder, () => sync_folder_of(top, item, plan))
-    if failure is some(obstacle) { :failed(obstacle) } else { outcome }
+  attempts.sort_by_int(attempt => attempt.rename.line_number)
+  attempts
+}
+
+// Makes the renames of one surveyed folder.
+fn attempt_all(
+  top: io.Folder,
+  path: [u8],
+  renames: [Rename],
+  plan: Plan,
+  direction: Direction,
+) -> List<Attempt> {
+  folder = open_below(top, path, plan) catch obstacle {
+    return renames.map(rename => Attempt { rename, outcome: :failed(obstacle) })
+  }
+
+  renames.map(rename => {
+    outcome = rename_in(folder else top, rename, direction) catch obstacle { :failed(obstacle) }
+    Attempt { rename, outcome }
   })
 }
 
-fn attempt(top: io.Folder, rename: Rename, plan: Plan, direction: Direction) -> Outcome {
-  {
-    folder = open_folder_of(top, rename.item, plan)
-    rename_in(folder else top, rename, direction)
-  } catch e {
-    :failed(match e {
-      Obstacle(obstacle) => obstacle
-      io.Error(error) => if error.reason is :link { :link_above } else { :refused(error.reason) }
-    })
-  }
-}
-
 // Returns what stopped the sync, if anything did.
-fn sync_folder_of(top: io.Folder, item: Item, plan: Plan) -> Obstacle? {
-  {
-    folder = open_folder_of(top, item, plan)
-    (folder else top).sync()
-    none
-  } catch e {
-    match e {
-      Obstacle(obstacle) => obstacle
-      io.Error(error) => :not_synced(error.reason)
-    }
-  }
+fn try_to_sync(top: io.Folder, path: [u8], plan: Plan) -> Obstacle? {
+  folder = open_below(top, path, plan) catch obstacle { return obstacle }
+  (folder else top).sync() catch e { return :not_synced(e.reason) }
+  none
 }
 
-// Opens the folder that holds a surveyed file, or returns none if that's `top`. It goes down by
-// open handles, so it follows no link, and reaches paths that are longer than PATH_MAX.
-fn open_folder_of(top: io.Folder, item: Item, plan: Plan) -> io.Folder? {
-  path = item.path()
+// Opens a surveyed folder, or returns none if that's `top`. It goes down by open handles, so it
+// follows no link, and reaches paths that are longer than PATH_MAX.
+fn open_below(top: io.Folder, path: [u8], plan: Plan) -> io.Folder? {
   var reached: io.Folder? = none
-  for end, byte in path {
-    if byte == '/' {
+  for end in 1..=path.size {
+    if end == path.size or path[end] == '/' {
       reached = enter(reached else top, item_at(path[..end]), plan)
     }
   }
@@ -91,13 +93,15 @@ fn open_folder_of(top: io.Folder, item: Item, plan: Plan) -> io.Folder? {
   reached
 }
 
-// Opens a surveyed folder, under whichever name it has now.
+// Opens one folder of a surveyed path, under whichever name it has now.
 fn enter(parent: io.Folder, folder: Item, plan: Plan) -> io.Folder {
-  name = present_name(parent, folder.name, plan.new_name_of(folder)) catch Obstacle.both_names {
+  name = present_name(parent, folder.name, plan.new_name_of(folder)) catch :both_names {
     fail Obstacle.both_names_above
   }
 
-  parent.subfolder(decode_file_name(name))
+  parent.subfolder(decode_file_name(name)) catch e {
+    fail if e.reason is :link { Obstacle.link_above } else { Obstacle.refused(e.reason) }
+  }
 }
 
 fn rename_in(folder: io.Folder, rename: Rename, direction: Direction) -> Outcome {
@@ -110,18 +114,23 @@ fn rename_in(folder: io.Folder, rename: Rename, direction: Direction) -> Outcome
   if present == wanted { return :already_done }
 
   // This replaces nothing, even if the name has been taken since it was looked for.
-  folder.rename_new(decode_file_name(present), decode_file_name(wanted), durable: false)
+  folder.rename_new(decode_file_name(present), decode_file_name(wanted), durable: false) catch e {
+    fail Obstacle.refused(e.reason)
+  }
+
   :renamed
 }
 
 // Returns whichever of its two names a file has now.
 fn present_name(folder: io.Folder, old_name: [u8], new_name: [u8]) -> [u8] {
-  has_old = folder.exists(decode_file_name(old_name))
-  has_new = new_name != old_name and folder.exists(decode_file_name(new_name))
-  match (has_old, has_new) {
+  match (has_name(folder, old_name), new_name != old_name and has_name(folder, new_name)) {
     (true, false) => old_name
     (false, true) => new_name
     (true, true) => fail Obstacle.both_names
     (false, false) => fail Obstacle.neither_name
   }
+}
+
+fn has_name(folder: io.Folder, name: [u8]) -> Bool {
+  folder.exists(decode_file_name(name)) catch e { fail Obstacle.refused(e.reason) }
 }

@@ -10,7 +10,7 @@ fn make_file(path: Str, contents: Str = "") {
 }
 
 fn outcomes_of(lines: [Text], direction: Direction = :apply) -> List<Outcome> {
-  carry_out(plans.parse(lines.join("\n")), direction, "club")
+  carry_out(plans.parse(lines.join("\n")), direction, "club").map(attempt => attempt.outcome)
 }
 
 test "a link is itself renamed, and is never followed or replaced" {
@@ -42,7 +42,7 @@ test "a line fails if its folder can't be synced, unless the disk never syncs fo
   make_file("b/c")
   lines: List<Text> = ["$'a' -> A", "$'b/c' -> C"]
   Fs.failing_syncs = 1
-  expect outcomes_of(lines) == [:failed(:not_synced(:other)), :renamed]
+  expect outcomes_of(lines) == [:renamed, :failed(:not_synced(:other))]
 
   Fs.can_sync_folders = false
   expect outcomes_of(lines, :undo) == [:renamed, :renamed]
