@@ -21,6 +21,20 @@ claim never uses files except [
   io.Folder.sync,
 ]
 
+// A rename stays in its folder, and is only made by --apply or --undo, once the whole plan is
+// accepted.
+claim before io.Folder.rename_new(_, from, to, _, into) {
+  into is none
+    and plans.is_fit(system.raw_name_bytes(from))
+    and plans.is_fit(system.raw_name_bytes(to))
+}
+
+claim before io.Folder.rename_new(_, _, _, _, _) {
+  plans.parse returned _ and any cli.read<Options>(_, _, _, _, _) returned options {
+    options.apply is not none or options.undo is not none
+  }
+}
+
 // Works out how each filename in an old Korean archive was encoded, and prints a catalog, or
 // renames the files by a plan.
 data Options {
@@ -172,6 +186,11 @@ fn run_survey(options: Options, legacy_table: cli.File) -> u8 {
 }
 
 fn report_attempts(attempts: [Attempt]) -> u8 {
+  // A run in which a line failed never counts as a success.
+  claim if result == 0 {
+    every attempt in attempts { attempt.outcome is not :failed(_) }
+  }
+
   for attempt in attempts {
     :failed(obstacle) = attempt.outcome else continue
     path = escape_bytes(attempt.rename.item.path())

@@ -17,10 +17,30 @@ pub fn is_fit(name: [u8]) -> Bool {
 }
 
 // One line of a plan. `item` is the file as it was surveyed.
-pub data Rename { line_number: Int, item: Item, new_name: List<u8> }
+pub type Rename {
+  pub readonly line_number: Int,
+  pub readonly item: Item,
+  pub readonly new_name: List<u8>,
+}
+  claim is_fit(@item.name) and is_fit(@new_name)
 
 // `users` has the position of the rename that uses each name in each folder, as old or as new.
 pub type Plan { pub readonly renames: List<Rename>, users: Map<(List<u8>, List<u8>), Int> }
+  claim every i, rename in @renames {
+    @users.get((rename.item.folder, rename.item.name)) == i
+      and @users.get((rename.item.folder, rename.new_name)) == i
+  }
+
+// No rename frees or takes a name that another needs, so they can be made or undone in any order.
+pub proof fn renames_are_independent(plan: Plan) {
+  claim every j, second in plan.renames, i, first in plan.renames {
+    if i != j and first.item.folder == second.item.folder {
+      first.item.name != second.item.name
+        and first.item.name != second.new_name
+        and first.new_name != second.new_name
+    }
+  }
+}
 
 // Returns the name that the plan gives a surveyed file, which is its own if no line renames it.
 pub fn Plan.new_name_of(self, item: Item) -> [u8] {
@@ -68,7 +88,6 @@ fn split_line(line: [u8]) -> (List<u8>, Text)? {
   (try unescape_bytes(path), try unescape_text(try new_name))
 }
 
-// No rename frees or takes a name that another needs, so they can be made or undone in any order.
 fn Plan.add(edit self, take rename: Rename) {
   old_key = (rename.item.folder, rename.item.name)
   new_key = (rename.item.folder, rename.new_name)

@@ -1,7 +1,7 @@
 // Applies or undoes a plan. Nothing is recorded between runs, since the names on disk say what's
 // left.
 import io
-import system { FsError, decode_file_name }
+import system { FsError, decode_file_name, raw_name_bytes }
 import ./archive { Item, item_at }
 import ./plans { Plan, Rename }
 
@@ -105,6 +105,17 @@ fn enter(parent: io.Folder, folder: Item, plan: Plan) -> io.Folder {
 }
 
 fn rename_in(folder: io.Folder, rename: Rename, direction: Direction) -> Outcome {
+  // Undoing a line is just the reverse of applying it.
+  claim before io.Folder.rename_new(_, from, to, _, into) {
+    into is none
+      and (raw_name_bytes(from), raw_name_bytes(to)) == match direction {
+        :apply => (rename.item.name, rename.new_name)
+        :undo => (rename.new_name, rename.item.name)
+      }
+  }
+
+  claim (succeeds and result is :renamed) == io.Folder.rename_new returned _
+
   wanted = match direction {
     :apply => rename.new_name
     :undo => rename.item.name
