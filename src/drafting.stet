@@ -6,27 +6,67 @@ import ./escaping { escape_bytes, escape_text, is_one_line }
 import ./plans { is_fit }
 import ./survey { Entry }
 
+part proofs/drafting
+
 // Every kind of line but `rename` is a comment.
 pub type Kind = rename | unfit | doubtful | ambiguous | unreadable
 
 // `entry` is a position in the survey.
 pub data Line { kind: Kind, entry: Int, new_name: Text? }
 
+spec fn are_siblings(entries: [Entry], first: Int, second: Int) -> Bool {
+  first != second and entries[first].item.folder == entries[second].item.folder
+}
+
 // Returns the plan's lines, in the order of the catalog's rows.
 pub fn draft(rows: [Row], entries: [Entry]) -> List<Line> {
+  // Only a clear or likely name is renamed unless its owner chooses, and only to a fit name.
+  claim every line in result {
+    if line.kind is :rename {
+      entries[line.entry].verdict is :clear(_) | :likely(_)
+        and line.new_name is some(name)
+        and is_fit(name)
+    }
+  }
+
+  // No file is given a name that a sibling has, or that a sibling is given.
+  claim every line in result, other, sibling in entries {
+    if line.kind is :rename
+        and line.new_name is some(name)
+        and are_siblings(entries, line.entry, other) {
+      sibling.item.name.utf8() != name
+    }
+  }
+
+  claim every line in result, other in result {
+    if line.kind is :rename
+        and other.kind is :rename
+        and are_siblings(entries, line.entry, other.entry) {
+      line.new_name != other.new_name
+    }
+  }
+
   new_names = give_names(rows, entries)
   rows.flat_map(row => lines_for(row.entry, entries[row.entry], new_names[row.entry]))
 }
 
 // Returns each entry's new name, if it needs one. That may be unfit, and is then given to nobody.
 fn give_names(rows: [Row], entries: [Entry]) -> List<Text?> {
+  claim result.size == entries.size and is_clash_free(entries, result)
+
   var holders = Holders {}
   for at, entry in entries {
+    invariant knows_old_names(holders, entries, at)
+
     if entry.item.name.utf8() is some(name) { holders.add(entry.item.folder, name, at) }
   }
 
   var new_names = List.filled<Text?>(entries.size, none), waiting = List<(Int, Text)>()
   for row in rows {
+    invariant new_names.size == entries.size and knows_old_names(holders, entries, entries.size)
+    invariant knows_new_names(holders, entries, new_names)
+    invariant is_clash_free(entries, new_names)
+
     folder = entries[row.entry].item.folder
     name = wanted_name(entries[row.entry]) else continue
     if holders.is_free_for(folder, name, row.entry) {
@@ -40,6 +80,10 @@ fn give_names(rows: [Row], entries: [Entry]) -> List<Text?> {
   // Each search goes on from the last one for the same name, so that many twins aren't slow.
   var reached = Map<(Slot, Bool), Int>()
   for (at, wanted) in waiting {
+    invariant new_names.size == entries.size and knows_old_names(holders, entries, entries.size)
+    invariant knows_new_names(holders, entries, new_names)
+    invariant is_clash_free(entries, new_names)
+
     item = entries[at].item
     edit number = reached.get_or_insert((slot_of(item.folder, wanted), item.kind is :folder), 2)
     while not holders.is_free_for(item.folder, numbered(wanted, number, item), at) { number += 1 }
