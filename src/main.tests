@@ -614,6 +614,19 @@ test "wherever a run is stopped, it can be finished or undone" with scenarios {
   })
 }
 
+test "on a disk such as NFS, a stopped run may leave both names, but loses no file" with scenarios {
+  with_nested_plan(() => {
+    main_host().edit_disk(disk => { disk.supports_new_renames = false })
+    _ = simulate(() => run_command("--apply plan club"))
+
+    undone = run_command("--undo plan club")
+    expect undone.stderr.lines().all(line => line.ends_with(": both names are there"))
+    for (path, _) in moves {
+      expect io.Folder.open_to_read("club").read_text(path) == path
+    }
+  })
+}
+
 // More file operations than a run of the nested plan takes.
 const last_renaming_operation = 50
 

@@ -48,6 +48,16 @@ test "a line fails if its folder can't be synced, unless the disk never syncs fo
   expect outcomes_of(lines, :undo) == [:renamed, :renamed]
 }
 
+test "on a disk that ignores case, nothing is replaced, but an undo may take two runs" {
+  Fs.ignores_case = true
+  for name in ["a", "b", "c"] { make_file(name) }
+  lines: List<Text> = ["$'a' -> x", "$'b' -> A", "$'c' -> X"]
+  expect outcomes_of(lines) == [:renamed, :renamed, :failed(:both_names)]
+  expect outcomes_of(lines, :undo) == [:failed(:both_names), :renamed, :failed(:both_names)]
+  expect outcomes_of(lines, :undo) == [:renamed, :failed(:both_names), :already_done]
+  expect io.list_names("club") == ["a", "b", "c"]
+}
+
 test "a line that keeps a name fails if there's no such file" {
   make_file("a/b")
   expect outcomes_of(["$'a' -> a", "$'a/b' -> c", "$'d' -> d"])
