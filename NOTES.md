@@ -1,7 +1,10 @@
 # Notes
 
 ## Open questions
-None.
+- Rule 12 is weaker on two kinds of disk, as README.md warns. On one such as NFS, a stopped run can
+  leave a file with both names, and its line then fails. Should a run remove one of two names that are
+  the same file? It doesn't, since it can't tell them from hard links that I made. On one that ignores
+  case, a plan in which `b` becomes `A` and `a` becomes `x` may have to be undone twice.
 
 ## Rules that must always hold
 1. Every reading that I'm offered turns back into my file's exact bytes when its steps are reversed,

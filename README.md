@@ -1,7 +1,8 @@
 # namesurvey
 
 Works out how each filename in an old Korean archive was encoded, and prints a readable catalog
-with a confidence for each name. It reads names as raw bytes, and renames nothing.
+with a confidence for each name. It reads names as raw bytes. It can also rename the files by a plan
+that you edit and can undo, but without `--apply` or `--undo` it changes nothing.
 
     stet build -o tmp/namesurvey
     python3 demo/make_table.py > tmp/cp949.txt
@@ -38,13 +39,88 @@ same as another's, `bytes` gives its path below the archive's top, ready to past
 
 | Option | |
 |-|-|
-| `-t`, `--table FILE` | The old encoding, which the catalog calls `legacy`. Lines look like `0xB0A1 0xAC00 # comment`, as in the Unicode Consortium's CP949.TXT. Required. |
+| `-t`, `--table FILE` | The old encoding, which the catalog calls `legacy`. Lines look like `0xB0A1 0xAC00 # comment`, as in the Unicode Consortium's CP949.TXT. Required, except with `--apply` or `--undo`. |
 | `-w`, `--words FILE` | More familiar words, such as your clubs and members, in UTF-8 with white space between them. May be repeated. src/words.txt has those that are built in. |
 | `--json` | Prints a JSON object to a line, with the percent-encoded `raw_path` and every reading's steps, `score` and `support`. Only a `mac` reading has `"accents_split":true`. |
+| `--plan` | Prints a plan of renames in place of the catalog. |
+| `--apply PLAN` | Renames the files as the plan says. |
+| `--undo PLAN` | Gives them their old names back. |
 
-It exits with 0 for a whole catalog, 1 if part of the archive couldn't be listed or was missed
-because it moved during the survey, 2 for bad input and 3 if output was lost. It keeps the catalog in
-memory: 780,000 names took 5 s and 670 MB.
+Give at most one of the last four.
+
+A survey exits with 0 for a whole catalog or plan, 1 if part of the archive couldn't be listed or was
+missed because it moved during the survey, 2 for bad input and 3 if output was lost. It keeps the
+catalog in memory: 780,000 names took 5 s and 670 MB.
+
+## Renaming the files
+
+**1. Get a plan.** Keep it outside the archive, and keep it for as long as you may want to undo it.
+
+    tmp/namesurvey --table tmp/cp949.txt --plan tmp/club > tmp/plan.txt
+
+Here's a part of it:
+
+```
+$'2004 \xc7\xd0\xbb\xfd\xc8\xb8' -> 2004 학생회
+$'2004 \xc7\xd0\xbb\xfd\xc8\xb8/\xc3\xa5.hwp' -> 책.hwp
+$'2019 \xec\x84\xa0\xea\xb1\xb0/\xe1\x84\x80\xe1\x85\xa9\xe1\x86\xbc\xe1\x84\x8b\xe1\x85\xa3\xe1\x86\xa8.pdf' -> 공약 (2).pdf
+# unreadable $'misc/\xb8\xed\xb4'
+# ambiguous $'misc/\xc3\xa9.txt' -> é.txt
+# ambiguous $'misc/\xc3\xa9.txt' -> 챕.txt
+```
+
+A line is `OLD -> NEW`. OLD is the path as it was surveyed, written as the catalog's `bytes` is, even
+where a folder above it is renamed too. NEW is the last name alone, in UTF-8, with `\u{N}` for a
+backslash or an invisible character.
+- A clear or likely name gets a line, unless its bytes are its reading already. A doubtful or
+  ambiguous one gets a comment for each reading, and an unreadable one a comment with no NEW.
+- Outside those comments, a NEW is taken if a sibling has it or has been given it, comparing names in
+  Unicode's composed form. Free names are given out first. Then each taken one gets the first free
+  number from ` (2)` on, before its last dot, or at the end for a folder or a name with no dot after
+  its first character.
+- A name is unfit if it's empty, `.`, `..` or over 255 bytes, or has a slash or a zero byte. A line
+  that would give one becomes `# unfit OLD -> NEW`.
+
+**2. Correct it.** Delete, reorder, edit or add lines. To choose a reading, delete what's before its
+OLD. Blank lines and those that begin with `#` are skipped. Here, choose 챕:
+
+    $'misc/\xc3\xa9.txt' -> 챕.txt
+
+**3. Apply it.**
+
+    tmp/namesurvey --apply tmp/plan.txt tmp/club
+    9 renamed, 0 already done, 0 failed
+
+The whole plan is read first. If a line has another form, an unfit NEW or an OLD with an unfit part,
+or two lines use the very same name in one folder, whether as old or new, it says `line N`, renames
+nothing and exits with 2. Otherwise each line has one outcome:
+
+| Outcome | |
+|-|-|
+| renamed | Only the old name was there. |
+| already done | Only the new name is there, or the file's two names are the same. So running a stopped plan again finishes it. |
+| failed | Both names are there, neither is, the path leads through a link, or the system refuses. If both names of a folder are there, all lines below it fail too. Standard error gives OLD and why, and the other lines go on. |
+
+It exits with 1 if any line failed, and otherwise 0. A plan of 100,000 lines took 3 s and 90 MB in
+100 folders, and 7 s in 25,000, since each folder is synced to the disk.
+
+**4. Take it back,** if you need to, with the plan as you applied it. This does all the same, from
+each new name back to the old, and works on a plan that was only partly applied.
+
+    tmp/namesurvey --undo tmp/plan.txt tmp/club
+    9 renamed, 0 already done, 0 failed
+
+**Careful:**
+- **Links can break.** A link is itself renamed, but what it points to isn't rewritten, so a link to
+  a renamed file or folder no longer leads there.
+- **Renamed files are no longer evidence of their siblings' old encoding.** They count as UTF-8, so a
+  later survey may read a name that you left differently. Settle the doubtful names in the first plan.
+- On a disk that ignores case or how accents are split, two spellings of a name count as both being
+  there. If one line takes another spelling of a name that a second gives up, undoing them may take
+  more than one run.
+- Some disks, such as NFS, can't rename in one step without replacing. A run that's stopped there can
+  leave one file with both of its names, and its line fails until you remove one. Don't let other
+  programs write to such an archive during a run.
 
 ## How it decides
 
@@ -101,8 +177,8 @@ no evidence about its siblings. That takes no points from it. It doesn't look li
 
 **Proved,** for every run that doesn't panic:
 - Each name that was listed has exactly one row. A survey that ends with 0 or 1 has printed each row
-  once, and nothing else on standard output. That good input is surveyed, with your table and words,
-  is only tested.
+  once, or with `--plan` each line that was drafted from them, and nothing else on standard output.
+  That good input is surveyed, with your table and words, is only tested.
 - A name's scores don't depend on any other file, and a reading that's clear by those scores is the
   one that's picked. Neighbors never get a reading picked that's 10 points behind another.
 - Support comes from all of the clear names in the same folder that aren't ASCII, and from no others.
@@ -119,12 +195,22 @@ no evidence about its siblings. That takes no points from it. It doesn't look li
   their meaning is only tested.
 - The record for `--json` has that path and confidence and every reading, and marks as best just those
   with the most points. Its other fields, and writing it as JSON, are only tested.
-- No name can forge a line of either catalog, or put an ASCII control character such as ESC in one.
-  Escaping unsafe characters beyond ASCII is only tested.
+- No name can forge a line of either catalog or of a plan, or put an ASCII control character such as
+  ESC in one. Escaping unsafe characters beyond ASCII is only tested.
 - If the listing notes a gap, the run doesn't exit with 0. Noticing a gap, and the message for it, are
   only tested: locked folders on a simulated machine and a real file system, and a move during the
   survey on the simulated one.
-- The program makes no call that changes a file.
+- A drafted plan has only comments for a name that isn't clear or likely. Its other lines never give
+  an unfit name, the very name that a sibling has, or one name to two siblings. Which lines there are,
+  their readings and numbers, and comparing names in composed form are only tested.
+- Without `--apply` or `--undo`, the program makes no call that changes a file.
+- With them, its only change is the standard library's rename that replaces nothing, from one fit name
+  to another in the same folder, and only once the whole plan has been accepted. That this folder is
+  the line's, inside FOLDER and reached by no link, is only tested.
+- No two lines of an accepted plan use one name in one folder. Reading a line's text is only tested.
+- Applying a line can only rename its old name to its new one, and undoing it only the reverse. Which
+  outcome a line has, and that an undo gives every name back, are only tested: against a model, with
+  a kill, a power cut or a disk error at each step of a small plan, and on a real file system.
 
 **Checked on every name:** a reading is reversed and compared with the name's bytes before it's
 offered. It's proved that no reading skips this. That the reversal itself is right is tested,

@@ -9,6 +9,15 @@ python3 "$project/demo/make_table.py" > cp949.txt
 python3 "$project/demo/make_archive.py" demo
 "$PROGRAM" --table cp949.txt demo | diff "$project/test/demo.out" -
 
+# It shows this job too: a plan is drafted, corrected, applied and undone.
+"$PROGRAM" --table cp949.txt --plan demo > plan.txt
+diff "$project/test/demo.plan" plan.txt
+sed -i 's/^# ambiguous \(.* -> 챕.txt\)$/\1/' plan.txt
+test "$("$PROGRAM" --apply plan.txt demo)" = '9 renamed, 0 already done, 0 failed'
+test -f 'demo/2004 학생회/책.hwp'
+test "$("$PROGRAM" --undo plan.txt demo)" = '9 renamed, 0 already done, 0 failed'
+"$PROGRAM" --table cp949.txt demo | diff "$project/test/demo.out" -
+
 mkdir -p club/2004 outside
 touch "club/2004/$(printf '\310\270')" outside/secret
 ln outside/secret club/hard-1
@@ -46,3 +55,8 @@ code=0
 "$PROGRAM" --table cp949.txt club > /dev/full 2> err || code=$?
 test "$code" = 3
 grep -q 'the catalog is incomplete' err
+
+code=0
+"$PROGRAM" --table cp949.txt --plan club > /dev/full 2> err || code=$?
+test "$code" = 3
+grep -q 'the plan is incomplete' err
