@@ -142,7 +142,8 @@ fn print_plan(lines: [drafting.Line], entries: [Entry]) {
   io.with_stdout(add => for line in lines { add(drafting.format_line(line, entries)) })
 }
 
-fn run_survey(options: Options, legacy_table: cli.File) -> u8 {
+// Surveys the archive, and prints a catalog or a plan.
+fn run(options: Options) -> u8 {
   // The survey never changes a file.
   claim never uses files except [files.read]
 
@@ -167,7 +168,8 @@ fn run_survey(options: Options, legacy_table: cli.File) -> u8 {
     }
   }
 
-  legacy = load_table(legacy_table)
+  table_file = options.legacy_table else fail BadInput { message: "--table is needed (see --help)" }
+  legacy = load_table(table_file)
   words = load_vocabulary(options.words)
   listing = archive.list(options.archive.path())
   entries = survey.survey(listing.items, legacy, words)
@@ -212,21 +214,23 @@ fn run_plan(file: cli.File, direction: Direction, folder: Path) -> u8 {
   report_attempts(renaming.carry_out(plan, direction, folder))
 }
 
-fn run(options: Options) -> u8 {
-  if options.apply is some(file) { return run_plan(file, :apply, options.archive.path()) }
-  if options.undo is some(file) { return run_plan(file, :undo, options.archive.path()) }
-
-  legacy_table = options.legacy_table
-    else fail BadInput { message: "--table is needed (see --help)" }
-  run_survey(options, legacy_table)
-}
-
 fn main() -> u8 {
   // Apart from --help and the like, the command succeeds only if a run did.
-  claim if result == 0 { run returned 0 or cli.report called }
+  claim if result == 0 { run returned 0 or run_plan returned 0 or cli.report called }
+
+  // Without --apply or --undo, that's a survey.
+  claim before run_plan(_, _, _) {
+    any cli.read<Options>(_, _, _, _, _) returned options {
+      options.apply is not none or options.undo is not none
+    }
+  }
 
   options = cli.read<Options>("namesurvey") catch e { return cli.report(e) }
-  run(options) catch e {
+  {
+    if options.apply is some(file) { return run_plan(file, :apply, options.archive.path()) }
+    if options.undo is some(file) { return run_plan(file, :undo, options.archive.path()) }
+    run(options)
+  } catch e {
     match e {
       BadInput(bad) => report(:bad_input, bad.message)
       io.Error(unread) => report(:bad_input, "{unread}")
