@@ -1,14 +1,11 @@
 # Notes
 
 ## Open questions
-- Rule 12 is weaker on two kinds of disk, as README.md warns. On one such as NFS, a stopped run can
-  leave a file with both names, and its line then fails. Should a run remove one of two names that are
-  the same file? It doesn't, since it can't tell them from hard links that I made. On one that ignores
-  case, a plan in which `b` becomes `A` and `a` becomes `x` may have to be undone twice.
+None.
 
 ## Rules that must always hold
 1. Every reading that I'm offered turns back into my file's exact bytes when its steps are reversed,
-   split accents included.
+   split accents and web escapes included.
 2. A name that is clear by itself reads the same whatever files are beside it.
 3. When the best readings tie, I'm told that the name is ambiguous, and none is picked for me.
 4. Every file has its own entry, even if its name reads the same as another's, or can't be read.
@@ -23,7 +20,13 @@
 11. Whatever a plan says, and wherever a run is stopped, no file is replaced, lost or moved to another
     folder, and nothing outside FOLDER changes.
 12. If every OLD was in my archive, undoing a plan that was wholly or partly applied gives every name
-    its exact bytes back.
+    its exact bytes back, apart from README.md's warnings about disks such as NFS and those that
+    ignore case.
+13. If a file has both its old and its new name, neither is ever removed.
+14. Where its decoded bytes have readings, a web name gets the pick and the confidence that a file with
+    those bytes would get in its place.
+15. In a folder with no web name, no escape is decoded, so none changes a reading, a score or a
+    confidence.
 
 ## Other rules
 - Folders, links, pipes and hidden files are all cataloged, and each name of a hard-linked file is.
@@ -33,10 +36,14 @@
   A name that has gone meanwhile may still be in the catalog.
 - Entries are sorted by readable name, in code point order, with a folder's contents after it.
 - A confidence is about the last name in a path. Each folder above has its own entry.
-- Only siblings that are clear and aren't plain ASCII are evidence. A parent folder's name isn't.
+- Only siblings that are clear and don't read as plain ASCII are evidence. A parent folder's name isn't.
 - Routes that lead to the same text are one reading, which is labeled with the simplest of them.
 - A name's `mac` readings follow its others. As evidence and for support, they count as they would
   have before the Mac.
+- A web name's escapes may stand for any byte, even a slash or a zero. The catalog writes those as
+  `\u{2f}` and `\u{00}`, and in a plan such a NEW is unfit.
+- JSON doesn't say which of a web name's bytes were escaped, or in which case. `raw_path` shows that,
+  with each `%` written as `%25`.
 - Both Mac-style letters and keyboard letters (ㅎㅏㄱ) are joined, even in a name that's only partly
   split, or that has both. Keyboard letters aren't joined if that would leave a vowel over, as in
   ㅋㅋㅠㅠ.
