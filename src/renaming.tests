@@ -58,6 +58,14 @@ test "on a disk that ignores case, nothing is replaced, but an undo may take two
   expect io.list_names("club") == ["a", "b", "c"]
 }
 
+test "a file that has both of its names keeps both" {
+  Fs.supports_new_renames = each(true, false)
+  make_file("a")
+  file_details.make_hard_link("club/a", "club/b")
+  expect outcomes_of(["$'a' -> b"], each(Direction.all)) == [:failed(:both_names)]
+  expect io.list_names("club") == ["a", "b"]
+}
+
 test "a line that keeps a name fails if there's no such file" {
   make_file("a/b")
   expect outcomes_of(["$'a' -> a", "$'a/b' -> c", "$'d' -> d"])
