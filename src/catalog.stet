@@ -194,5 +194,6 @@ fn route_of(reading: Reading) -> Text {
   if reading.mistaken_for is some(mistake) { route.add(" as {mistake.label}") }
   if reading.joining is not none { route.add(", split") }
   if reading.accents_split { route.add(", mac") }
+  if reading.web is not none { route.add(", web") }
   route
 }

@@ -25,6 +25,7 @@ data JsonReading is Json {
   already_whole: List<Int>?,
   also_conjoining: List<Int>?,
   accents_split: Bool?,
+  web: Bool?,
 }
 
 const plain_in_path = ascii_set_where(c => c is ' '..='~' and c != '%')
@@ -68,6 +69,7 @@ fn describe_reading(entry: Entry, position: Int) -> JsonReading {
     already_whole: reading.joining?.already_whole,
     also_conjoining: if also_conjoining.is_empty() { none } else { also_conjoining },
     accents_split: if reading.accents_split { true } else { none },
+    web: if reading.web is not none { true } else { none },
   }
 }
 

@@ -35,6 +35,16 @@ test "only a reading from before a Mac says that its accents were split" {
   )
 }
 
+test "only a web reading says so, and the raw path keeps the escapes" {
+  expect line_for("%C3%a5")
+    == `{"path":"책","raw_path":"%25C3%25a5","kind":"file","confidence":"doubtful",`
+      + `"has_twin":false,"readings":[`
+      + `{"text":"å","is_best":false,"score":-10,"support":0,"encoding":"utf-8","web":true},`
+      + `{"text":"책","is_best":true,"score":-6,"support":0,"encoding":"legacy","web":true}]}`
+      + "\n"
+  expect not line_for(each("%C8%B8%C0", "100%")).contains("web")
+}
+
 test "a line is safe to print, and keeps the name exactly" (name: Text) {
   hostile = name + "\u{9b}\u{202e}\u{10fe80}\n"
   line = line_for(hostile).trim_suffix("\n")

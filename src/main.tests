@@ -679,3 +679,137 @@ test "a folder that's swapped for a link during a run doesn't lead outside" with
     expect io.walk("outside", _ => true).map(entry => entry.name) == ["1", "b", "b/2"]
   })
 }
+
+fn with_web_club(paths: [Text], scene: fn()) {
+  with_archive(paths.map(path => concat([path])), () => {
+    write_file("table.txt", plan_table)
+    scene()
+  })
+}
+
+fn expect_output(arguments: Str, lines: [Text]) {
+  expect run_command(arguments) == CommandResult { stdout: text_of(lines) }
+}
+
+test "web names are read, planned, renamed and given back" with scenarios {
+  paths: List<Text> = [
+    "%C8%B8%C0%C7%B7%CF.hwp",
+    "%EC%98%88%EC%82%B0%EC%95%88%202004.xls",
+    "%BB%E7%C1%F8/%E1%84%80%E1%85%A9%E1%86%BC%E1%84%8B%E1%85%A3%E1%86%A8.pdf",
+    "%BB%E7%C1%F8/%C3%83%C3%A0%C3%81%C2%A6.jpg",
+    "%BB%E7%C1%F8/C%CC%A7%C3%90%C2%BBy%CC%81E%CC%80%C2%B8.jpg",
+    "%BB%E7%C1%F8/index.html",
+  ]
+  surveyed: List<Text> = [
+    `clear       legacy, web             사진/`,
+    `clear       ascii                   사진/index.html`,
+    `clear       utf-8, split, web       사진/공약.pdf`,
+    `clear       legacy as latin-1, web  사진/축제.jpg`,
+    `clear       legacy as latin-1, mac, web  사진/학생회.jpg`,
+    `clear       utf-8, web              예산안 2004.xls`,
+    `clear       legacy, web             회의록.hwp`,
+  ]
+  plan: List<Text> = [
+    `$'%BB%E7%C1%F8' -> 사진`,
+    `$'%BB%E7%C1%F8/%E1%84%80%E1%85%A9%E1%86%BC%E1%84%8B%E1%85%A3%E1%86%A8.pdf' -> 공약.pdf`,
+    `$'%BB%E7%C1%F8/%C3%83%C3%A0%C3%81%C2%A6.jpg' -> 축제.jpg`,
+    `$'%BB%E7%C1%F8/C%CC%A7%C3%90%C2%BBy%CC%81E%CC%80%C2%B8.jpg' -> 학생회.jpg`,
+    `$'%EC%98%88%EC%82%B0%EC%95%88%202004.xls' -> 예산안 2004.xls`,
+    `$'%C8%B8%C0%C7%B7%CF.hwp' -> 회의록.hwp`,
+  ]
+  renamed: List<Text> = [
+    `clear       utf-8                   사진/`,
+    `clear       ascii                   사진/index.html`,
+    `clear       utf-8                   사진/공약.pdf`,
+    `clear       utf-8                   사진/축제.jpg`,
+    `clear       utf-8                   사진/학생회.jpg`,
+    `clear       utf-8                   예산안 2004.xls`,
+    `clear       utf-8                   회의록.hwp`,
+  ]
+  with_web_club(paths, () => {
+    before = paths_on_disk()
+    expect_output("--table table.txt club", surveyed)
+    expect_output("--table table.txt --plan club", plan)
+
+    write_file("plan.txt", text_of(plan))
+    expect_output("--apply plan.txt club", ["6 renamed, 0 already done, 0 failed"])
+    expect_output("--table table.txt club", renamed)
+
+    expect_output("--undo plan.txt club", ["6 renamed, 0 already done, 0 failed"])
+    expect paths_on_disk() == before
+  })
+}
+
+test "other names with a % stay as they are, as does a web name with no reading" with scenarios {
+  paths: List<Text> = [
+    "100%.txt",
+    "my%20%20notes.txt",
+    "20%ACE.txt",
+    "%C8%B8%C0.hwp",
+    "%C8%B8_최종.hwp",
+    "%25C8%25B8.hwp",
+    "%BF%B9%BB%EA%BE%C8.xls",
+  ]
+  surveyed: List<Text> = [
+    `clear       ascii                   %25C8%25B8.hwp`,
+    `clear       ascii                   %C8%B8%C0.hwp`,
+    `clear       utf-8                   %C8%B8_최종.hwp`,
+    `clear       ascii                   100%.txt`,
+    `clear       ascii                   20%ACE.txt`,
+    `clear       ascii                   my%20%20notes.txt`,
+    `clear       legacy, web             예산안.xls`,
+  ]
+  with_web_club(paths, () => expect_output("--table table.txt club", surveyed))
+}
+
+test "web names give and get support, and may be doubtful or ambiguous" with scenarios {
+  paths: List<Text> = [
+    "a/%C8%B8%C0%C7%B7%CF.hwp",
+    "a/%BF%B9%BB%EA%BE%C8.xls",
+    "a/å.hwp",
+    "b/%C8%B8%C0%C7%B7%CF.hwp",
+    "b/%BF%B9%BB%EA%BE%C8.xls",
+    "b/%C3%A5.hwp",
+    "c/%C3%A5.hwp",
+    "d/%C3%A9.txt",
+  ]
+  surveyed: List<Text> = [
+    `clear       ascii                   a/`,
+    `clear       legacy, web             a/예산안.xls`,
+    `likely      legacy                  a/책.hwp`,
+    `  or        utf-8                   å.hwp`,
+    `  bytes                             $'a/\xc3\xa5.hwp'`,
+    `clear       legacy, web             a/회의록.hwp`,
+    `clear       ascii                   b/`,
+    `clear       legacy, web             b/예산안.xls`,
+    `likely      legacy, web             b/책.hwp`,
+    `  or        utf-8, web              å.hwp`,
+    `  bytes                             $'b/%C3%A5.hwp'`,
+    `clear       legacy, web             b/회의록.hwp`,
+    `clear       ascii                   c/`,
+    `doubtful    legacy, web             c/책.hwp`,
+    `  or        utf-8, web              å.hwp`,
+    `  bytes                             $'c/%C3%A5.hwp'`,
+    `clear       ascii                   d/`,
+    `ambiguous   ?                       d/{é.txt|챕.txt}`,
+    `  tied      utf-8, web              é.txt`,
+    `  tied      legacy, web             챕.txt`,
+    `  bytes                             $'d/%C3%A9.txt'`,
+  ]
+  plan: List<Text> = [
+    `$'a/%BF%B9%BB%EA%BE%C8.xls' -> 예산안.xls`,
+    `$'a/\xc3\xa5.hwp' -> 책.hwp`,
+    `$'a/%C8%B8%C0%C7%B7%CF.hwp' -> 회의록.hwp`,
+    `$'b/%BF%B9%BB%EA%BE%C8.xls' -> 예산안.xls`,
+    `$'b/%C3%A5.hwp' -> 책.hwp`,
+    `$'b/%C8%B8%C0%C7%B7%CF.hwp' -> 회의록.hwp`,
+    `# doubtful $'c/%C3%A5.hwp' -> 책.hwp`,
+    `# doubtful $'c/%C3%A5.hwp' -> å.hwp`,
+    `# ambiguous $'d/%C3%A9.txt' -> é.txt`,
+    `# ambiguous $'d/%C3%A9.txt' -> 챕.txt`,
+  ]
+  with_web_club(paths, () => {
+    expect_output("--table table.txt club", surveyed)
+    expect_output("--table table.txt --plan club", plan)
+  })
+}

@@ -7,8 +7,8 @@ const encoding_points = 7
 const shared_word_points = 3
 
 // Names that were made alike. Which Western character set a name was mistaken for is left out,
-// since most names can't tell them apart, and so is splitting, of syllables or of accents, which
-// says nothing of the encoding.
+// since most names can't tell them apart, and so are splitting, of syllables or of accents, and web
+// escapes, which say nothing of the encoding.
 data Origin { encoding: Charset, was_converted_twice: Bool }
 
 fn origin_of(reading: Reading) -> Origin {

@@ -3,6 +3,7 @@ import unicode
 import ./code_pages
 import ./hangul { Alphabet, Joining }
 import ./mapping { Mapping }
+import ./web_names { Spelling }
 
 pub table Charset | label: Str {
   utf8            | "utf-8"
@@ -47,10 +48,16 @@ pub data Reading {
   encoding: Charset,              // Then it was encoded.
   mistaken_for: Charset? = none,  // Later it may have been decoded wrongly, and saved as UTF-8.
   accents_split: Bool = false,    // After that, a Mac may have split all of its accented letters.
+  web: List<Spelling>? = none,    // Last, a web board may have escaped some of its bytes.
 }
 
 // Reverses the steps of the reading, and returns the bytes that it started from.
 pub fn Reading.restore(self, legacy: Mapping) -> List<u8>? {
+  bytes = try @before_web(legacy)
+  if @web is some(spellings) { web_names.encode(bytes, spellings) } else { bytes }
+}
+
+fn Reading.before_web(self, legacy: Mapping) -> List<u8>? {
   spelled = if @joining is some(joining) { hangul.split(@text, joining) } else { @text }
   encoded = try @encoding.encode(spelled, legacy)
   mistake = @mistaken_for else return encoded
@@ -58,9 +65,20 @@ pub fn Reading.restore(self, legacy: Mapping) -> List<u8>? {
   (if @accents_split { unicode.nfd(garbled) } else { garbled }).into_bytes()
 }
 
-// Returns the readings to offer for a name. Where several routes lead to the same text, that's one
-// reading, by the simplest of them.
+// Returns the readings to offer for a name. A web name has those of its decoded bytes, if any.
 pub fn readings_of(name: [u8], legacy: Mapping) -> List<Reading> {
+  claim every reading in result { reading.restore(legacy) == name }
+  claim every j in 0..result.size, i in 0..j { result[i].text != result[j].text }
+
+  decoded = web_names.decode(name) else return literal_readings(name, legacy)
+  found = literal_readings(decoded.bytes, legacy)
+  if found.is_empty() { return literal_readings(name, legacy) }
+  found.map(reading => Reading { ..reading, web: decoded.spellings })
+}
+
+// Reads the bytes as they are, with no escape decoded. Where several routes lead to the same text,
+// that's one reading, by the simplest of them.
+fn literal_readings(name: [u8], legacy: Mapping) -> List<Reading> {
   claim every reading in result { reading.restore(legacy) == name }
   claim every j in 0..result.size, i in 0..j { result[i].text != result[j].text }
 
