@@ -72,6 +72,22 @@ test "a doubtful name shows its other readings, and an unreadable one its bytes"
   ]
 }
 
+test "web names that read the same stay apart, each with the bytes that it has on disk" {
+  expect catalog_of(["%C8%B8%20", "%c8%b8 ", "회 "].map(name => item_at(name))).lines() == [
+    `clear       legacy, web             회 `,
+    `  bytes                             $'%C8%B8%20'`,
+    `clear       legacy, web             회 `,
+    `  bytes                             $'%c8%b8 '`,
+    `clear       utf-8                   회 `,
+    `  bytes                             $'\xed\x9a\x8c '`,
+  ]
+}
+
+test "an escape can't forge a folder or a line, or reach the terminal" {
+  expect catalog_of([item_at("%C8%B8%2F%00%0A%1B")]).lines()
+    == [`clear       legacy, web             회\u{2f}\u{00}\u{0a}\u{1b}`]
+}
+
 test "whatever the names, each has one unindented line, which is safe to print" (
   raw_names: List<List<u8>>,
   text_names: List<Text>,

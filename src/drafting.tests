@@ -51,6 +51,11 @@ test "a name can't forge a line of the plan" {
     == [`$'\xbf\xb9\xbb\xea\x0a$\x27a\x27 -> b' -> 예산\u{0a}$'a' -> b`]
 }
 
+test "a web name that hides a slash or a zero byte is unfit" {
+  (escape, shown) = each(("%2F", `\u{2f}`), ("%00", `\u{00}`))
+  expect plan_of([item_at("..{escape}%C8%B8")]) == ["# unfit $'..{escape}%C8%B8' -> ..{shown}회"]
+}
+
 fn new_names_of(items: [Item]) -> List<Text> {
   plan_of(items).map(line => line.cut_text(" -> ").1 else line)
 }
@@ -100,7 +105,7 @@ table Wording | text: Str {
   two_after   | "회의록.a (2)"
 }
 
-type Spelling = utf8 | legacy | split | garbled | garbled_utf8
+type Spelling = utf8 | legacy | split | garbled | garbled_utf8 | web | web_utf8
 data Drawn { wording: Wording, spelling: Spelling, is_folder: Bool, is_below: Bool }
 
 fn Drawn.item(self) -> Item {
@@ -111,6 +116,8 @@ fn Drawn.item(self) -> Item {
     :split => concat([unicode.nfd(text)])
     :garbled => concat([code_pages.latin_1.decode(in_cp949(text)) else panic("any byte will do")])
     :garbled_utf8 => concat([code_pages.latin_1.decode(text) else panic("any byte will do")])
+    :web => concat([in_cp949(text).percent_encode()])
+    :web_utf8 => concat([text.percent_encode()])
   }
 
   Item {
@@ -171,6 +178,7 @@ test "a drafted plan is read back, and so is any reading that's chosen from it" 
     raw_names
       + texts.map(text => concat([in_cp949("예산"), text]))
       + texts.map(text => concat([text, "é"]))
+      + texts.map(text => concat(["%BF%B9%BB%EA", text.percent_encode()]))
   )
   items = names.keys().filter(name => is_fit(name)).map(name => item_at(name))
   entries = survey.survey(items, cp949, words)

@@ -122,6 +122,63 @@ test "the order of the files doesn't matter, and a clear name reads as it does a
   }
 }
 
+// How a file may have come to be named, before any escapes.
+type Fate = utf8 | legacy | split | garbled | garbled_on_mac | cut
+
+fn Fate.name_for(self, text: Str) -> List<u8> {
+  match self {
+    :utf8 => utf8(text)
+    :legacy => in_cp949(text)
+    :split => utf8(unicode.nfd(text))
+    :garbled => utf8(Text.from_latin1(in_cp949(text)))
+    :garbled_on_mac => utf8(unicode.nfd(Text.from_latin1(in_cp949(text))))
+    :cut => concat([in_cp949(text), [0xc0]])
+  }
+}
+
+fn on_web(name: [u8], is_small: Bool) -> Text {
+  name
+    .map(byte => {
+      written = [byte].percent_encode()
+      if is_small and written.starts_with("%") { written.lower_ascii() } else { written }
+    })
+    .join("")
+}
+
+table Wording | text: Str {
+  budget      | "예산 1+1"
+  book        | "책"
+  chapter     | "챕"
+  both        | "예산 챕"
+  percent     | "회 %41 5%"
+}
+
+test "a web name fares as its decoded bytes would, and so do its siblings" (
+  files: List<(Wording, Fate, Bool)>,
+  is_small: Bool,
+) {
+  bare = files.map(((wording, fate, _)) => item_at(fate.name_for(wording.text)))
+  saved = List.filled_by(files.size, i => {
+    if files[i].2 { item_at(on_web(bare[i].name, is_small)) } else { bare[i] }
+  })
+
+  expected = survey(bare, cp949, words)
+  for i, entry in survey(saved, cp949, words) {
+    is_web = files[i].2
+    if is_web and expected[i].verdict is :unreadable {
+      expect describe(entry) == "clear {entry.item.name.utf8_lossy()}"
+      expect entry.study.readings.map(reading => reading.web) == [none]
+      continue
+    }
+
+    expect entry.study.readings.all(reading => (reading.web is not none) == is_web)
+    expect entry.study.readings.map(reading => Reading { ..reading, web: none })
+      == expected[i].study.readings
+    expect entry.study.ratings == expected[i].study.ratings
+    expect entry.support == expected[i].support and entry.verdict == expected[i].verdict
+  }
+}
+
 // In this table no byte beyond ASCII is a character, so nothing competes with the gibberish.
 const no_rivals = mapping.parse("0xFEFE 0xAC00") catch _ { panic("the table is valid") }
 

@@ -8,6 +8,7 @@ import contextlib
 import json
 import os
 import random
+import re
 import subprocess
 import sys
 import unicodedata
@@ -16,6 +17,7 @@ import urllib.parse
 FOLDERS = int(os.environ.get("FOLDERS", 1008))
 FILES_IN_FOLDER = 100
 MISTAKEN_FOR_LEGACY = 2000
+FROM_WEB = 4000
 DEPTH = 300
 
 WORDS = "회의록 예산 축제 사진 최종 명단 김민수 풍물패 한울 책 표 창 똠방각하 會議 café 2009 A ★".split()
@@ -81,6 +83,20 @@ def draw_mistaken_for_legacy(rng):
                 return text, garble(text, "utf-8", mistaken_for="legacy")
 
 
+def escape(data, rng):
+    """Escapes each byte that's beyond ASCII, and some others, with each digit in either case."""
+    return "".join(
+        "%" + "".join(rng.choice([digit, digit.upper()]) for digit in f"{byte:02x}")
+        if byte >= 0x80 or rng.random() < 0.2
+        else chr(byte)
+        for byte in data
+    ).encode()
+
+
+def is_web_name(name):
+    return name.isascii() and re.search(rb"(%[89a-f][0-9a-f]){2}", name, re.IGNORECASE) is not None
+
+
 def make_archive(rng):
     """Returns each path, with the name that it was meant to have, or None if it's just bytes."""
     meant = {}
@@ -114,6 +130,22 @@ def make_archive(rng):
     for _ in range(2000):
         add("".join(["y", *rng.choices(pieces, k=rng.choice([2, 4]))]).encode(), None)
 
+    # Each name in web has its decoded bytes in bare.
+    for folder in ["web", "bare"]:
+        os.mkdir(f"club/{folder}")
+        meant[folder.encode()] = folder
+    for number in range(FROM_WEB):
+        route = rng.choice(ROUTES)
+        text = rng.choice([word for word in WORDS if "é" not in word]) + f" {number}+5%.hwp"
+        name = escape(garble(text, **route), rng)
+        if is_web_name(name) and len(name) <= 255:
+            add(b"web/" + name, None)
+            add(b"bare/" + garble(text, **route), None)
+
+    pieces = "% %% + C8 %C8 %b8 %C3%a9 %8C c %25 %2F %00 %0A é".split()
+    for _ in range(2000):
+        add("".join(["z", *rng.choices(pieces, k=rng.choice([2, 4, 6]))]).encode(), None)
+
     # This path ends up far longer than PATH_MAX.
     handle, path = os.open("club", os.O_RDONLY), []
     for _ in range(DEPTH):
@@ -134,6 +166,14 @@ def looks_like_text(text):
 
 def check(entry, name, text):
     readings = entry["readings"]
+    if any("web" in reading for reading in readings):
+        assert is_web_name(name) and all(reading["web"] is True for reading in readings)
+        name = urllib.parse.unquote_to_bytes(name)
+    elif is_web_name(name):
+        for codec in ["utf-8", "cp949"]:
+            with contextlib.suppress(UnicodeDecodeError):
+                assert not urllib.parse.unquote_to_bytes(name).decode(codec)
+
     assert all(garble(**reading) == name for reading in readings)
     assert (entry["confidence"] == "unreadable") == (not readings)
 
@@ -164,5 +204,12 @@ for path, entry in zip(paths, entries):
     except AssertionError:
         print(f"meant {meant[path]!r}, but got {entry}")
         raise
+
+by_path = dict(zip(paths, entries))
+for path, entry in by_path.items():
+    if path.startswith(b"web/"):
+        bare = by_path[b"bare/" + urllib.parse.unquote_to_bytes(path[4:])]
+        assert entry["confidence"] == bare["confidence"], path
+        assert entry["readings"] == [{**each, "web": True} for each in bare["readings"]], path
 
 print(collections.Counter(entry["confidence"] for entry in entries))
