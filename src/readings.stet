@@ -3,7 +3,7 @@ import unicode
 import ./code_pages
 import ./hangul { Alphabet, Joining }
 import ./mapping { Mapping }
-import ./web_names { Spelling }
+import ./web_names { Spelling, is_web_name }
 
 pub table Charset | label: Str {
   utf8            | "utf-8"
@@ -51,6 +51,8 @@ pub data Reading {
   web: List<Spelling>? = none,    // Last, a web board may have escaped some of its bytes.
 }
 
+pub spec fn is_same_but_for_web(a: Reading, b: Reading) -> Bool { a == Reading { ..b, web: a.web } }
+
 // Reverses the steps of the reading, and returns the bytes that it started from.
 pub fn Reading.restore(self, legacy: Mapping) -> List<u8>? {
   bytes = try @before_web(legacy)
@@ -70,10 +72,30 @@ pub fn readings_of(name: [u8], legacy: Mapping) -> List<Reading> {
   claim every reading in result { reading.restore(legacy) == name }
   claim every j in 0..result.size, i in 0..j { result[i].text != result[j].text }
 
+  // A web name has just the readings that its decoded bytes have, in their order.
+  claim if is_web_name(name) {
+    bare = literal_readings(name.percent_decode_lenient(), legacy)
+    if bare.is_empty() {
+      result == literal_readings(name, legacy)
+    } else {
+      result.size == bare.size and every i, reading in result {
+        reading.web is not none and is_same_but_for_web(reading, bare[i])
+      }
+    }
+  }
+
+  // No escape is decoded in any other name.
+  claim if not is_web_name(name) { result == literal_readings(name, legacy) }
+
   decoded = web_names.decode(name) else return literal_readings(name, legacy)
   found = literal_readings(decoded.bytes, legacy)
   if found.is_empty() { return literal_readings(name, legacy) }
-  found.map(reading => Reading { ..reading, web: decoded.spellings })
+
+  found.map(bare => {
+    reading = Reading { ..bare, web: decoded.spellings }
+    if reading.restore(legacy) != name { panic("escapes can always be put back") }
+    reading
+  })
 }
 
 // Reads the bytes as they are, with no escape decoded. Where several routes lead to the same text,

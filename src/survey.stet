@@ -3,12 +3,13 @@ import ./accents
 import ./archive { Item }
 import ./mapping { Mapping }
 import ./neighbors { Evidence, support_from }
-import ./readings { Reading, readings_of }
+import ./readings { Reading, is_same_but_for_web, readings_of }
 import ./scoring { Rating, has_gibberish, rate }
 import ./verdicts { Support, Verdict, is_fair }
 import ./vocabulary { Vocabulary }
+import ./web_names { is_web_name }
 
-part proofs/survey
+part proofs/survey, proofs/web
 
 // All that's known of a name without its neighbors. There's a rating for each reading.
 pub data Study { readings: List<Reading>, ratings: List<Rating> }
@@ -62,6 +63,7 @@ pub fn survey(items: [Item], legacy: Mapping, vocabulary: Vocabulary) -> List<En
     entry.study == study_alone(entry.item.name, legacy, vocabulary)
   }
 
+  claim every item in items { study_alone(item.name, legacy, vocabulary) returns _ }
   claim every entry in result, reading in entry.study.readings {
     reading.restore(legacy) == entry.item.name
   }
@@ -81,6 +83,7 @@ pub fn survey(items: [Item], legacy: Mapping, vocabulary: Vocabulary) -> List<En
   var studies = List<Study>()
   for i, item in items {
     invariant studies.size == i
+    invariant every j in 0..i { study_alone(items[j].name, legacy, vocabulary) returns _ }
     invariant every j in 0..i { studies[j] == study_alone(items[j].name, legacy, vocabulary) }
 
     studies.push(study_alone(item.name, legacy, vocabulary))
@@ -144,4 +147,53 @@ fn gather_evidence(items: [Item], studies: [Study]) -> Map<List<u8>, Evidence> {
   }
 
   folders
+}
+
+// Whether two entries have the same readings, scores, support, confidence and best readings.
+pub spec fn fare_alike(a: Entry, b: Entry) -> Bool {
+  a.study.readings.size == b.study.readings.size
+    and (every i, reading in a.study.readings { is_same_but_for_web(reading, b.study.readings[i]) })
+    and a.study.ratings == b.study.ratings
+    and a.support == b.support
+    and a.verdict.confidence() == b.verdict.confidence()
+    and every reading: Int {
+      a.verdict.best().has(reading) == b.verdict.best().has(reading)
+    }
+}
+
+// Take any web names whose decoded bytes have readings, and put files with those bytes in their
+// places. They fare as the web names did, and no other name fares differently.
+pub proof fn escapes_change_no_verdict(
+  saved: [Item],
+  bare: [Item],
+  legacy: Mapping,
+  vocabulary: Vocabulary,
+) {
+  require saved.size == bare.size and every i, item in saved {
+    item.folder == bare[i].folder
+      and (item.name == bare[i].name
+        or (is_web_name(item.name) and bare[i].name == item.name.percent_decode_lenient()))
+  }
+
+  require survey(saved, legacy, vocabulary) returns _
+  require survey(bare, legacy, vocabulary) returns _
+  require every i, entry in survey(bare, legacy, vocabulary) {
+    entry.item.name == saved[i].name or not entry.study.readings.is_empty()
+  }
+
+  claim every i in 0..saved.size {
+    fare_alike(survey(saved, legacy, vocabulary)[i], survey(bare, legacy, vocabulary)[i])
+  }
+
+  first = survey(saved, legacy, vocabulary)
+  second = survey(bare, legacy, vocabulary)
+  prove every i in 0..saved.size { are_studied_alike(first[i].study, second[i].study) } by {
+    if saved[i].name != bare[i].name {
+      studies_match(saved[i].name, bare[i].name, legacy, vocabulary)
+    }
+  }
+
+  prove every i in 0..saved.size { fare_alike(first[i], second[i]) } by {
+    entries_match(first, second, i)
+  }
 }

@@ -6,12 +6,53 @@ pub type Spelling = plain | escaped(is_first_capital: Bool, is_second_capital: B
 // There's a spelling for each byte.
 pub data Decoded { bytes: List<u8>, spellings: List<Spelling> }
 
+// One escape beyond ASCII is too easily an accident, as in 20%ACE.txt.
+pub spec fn is_web_name(name: [u8]) -> Bool {
+  (every byte in name { byte < 0x80 })
+    and any at in 0..name.size { is_high_escape(name, at) and is_high_escape(name, at + 3) }
+}
+
+spec fn is_high_escape(name: [u8], at: Int) -> Bool {
+  0 <= at < name.size - 2
+    and name[at] == '%'
+    and name[at + 1] is '8'..='9' | 'a'..='f' | 'A'..='F'
+    and name[at + 2] is '0'..='9' | 'a'..='f' | 'A'..='F'
+}
+
+// The name that these bytes make, when each is written as its spelling says.
+pub spec fn spelled(bytes: [u8], spellings: [Spelling]) -> [u8] {
+  byte = bytes.last() else return []
+  spelling = spellings.last() else return []
+  spelled(bytes[..bytes.size - 1], spellings[..spellings.size - 1]) + match spelling {
+    :plain => [byte]
+    :escaped(first, second) => ['%', hex_digit(byte / 16, first), hex_digit(byte % 16, second)]
+  }
+}
+
 // Returns none unless this is a web name. A + or a stray % stands for itself.
 pub fn decode(name: [u8]) -> Decoded? {
-  if not is_web_name(name) { return none }
+  claim (result is not none) == is_web_name(name)
+  claim if result is some(decoded) {
+    decoded.bytes == name.percent_decoded_leniently(false)
+      and decoded.spellings.size == decoded.bytes.size
+      and spelled(decoded.bytes, decoded.spellings) == name
+  }
+
+  // So a name is never decoded twice.
+  claim if result is some(decoded) { not decoded.bytes.is_ascii() }
+
+  if not name.is_ascii() or not has_high_pair(name) { return none }
 
   var bytes = List<u8>(), spellings = List<Spelling>(), at = 0
   while at < name.size {
+    invariant 0 <= at <= name.size and spellings.size == bytes.size
+    invariant spelled(bytes, spellings) == name[..at]
+    invariant bytes + name[at..].percent_decoded_leniently(false)
+      == name.percent_decoded_leniently(false)
+    invariant every start in 0..at {
+      if is_high_escape(name, start) { not bytes.is_ascii() }
+    }
+
     if escape_at(name, at) is some(byte) {
       bytes.push(byte)
       spellings.push(:escaped(name[at + 1] is 'A'..='F', name[at + 2] is 'A'..='F'))
@@ -28,10 +69,15 @@ pub fn decode(name: [u8]) -> Decoded? {
 
 // Reverses `decode`. Returns none unless there's a spelling for each byte.
 pub fn encode(bytes: [u8], spellings: [Spelling]) -> List<u8>? {
+  claim (result is not none) == (bytes.size == spellings.size)
+  claim if result is some(written) { written == spelled(bytes, spellings) }
+
   if bytes.size != spellings.size { return none }
 
   var name = List<u8>()
   for at, byte in bytes {
+    invariant name == spelled(bytes[..at], spellings[..at])
+
     match spellings[at] {
       :plain => name.push(byte)
       :escaped(first, second) =>
@@ -42,9 +88,9 @@ pub fn encode(bytes: [u8], spellings: [Spelling]) -> List<u8>? {
   name
 }
 
-// One such escape is too easily an accident, as in 20%ACE.txt.
-fn is_web_name(name: [u8]) -> Bool {
-  name.is_ascii() and any at in 0..name.size {
+// Whether two escapes in a row both stand for bytes beyond ASCII.
+fn has_high_pair(name: [u8]) -> Bool {
+  any at in 0..name.size {
     escape_at(name, at) is some(0x80..=0xff) and escape_at(name, at + 3) is some(0x80..=0xff)
   }
 }
