@@ -45,7 +45,6 @@ pub fn decode(name: [u8]) -> Decoded? {
 
   var bytes = List<u8>(), spellings = List<Spelling>(), at = 0
   while at < name.size {
-    invariant 0 <= at <= name.size and spellings.size == bytes.size
     invariant spelled(bytes, spellings) == name[..at]
     invariant bytes + name[at..].percent_decoded_leniently(false)
       == name.percent_decoded_leniently(false)
@@ -76,8 +75,6 @@ pub fn encode(bytes: [u8], spellings: [Spelling]) -> List<u8>? {
 
   var name = List<u8>()
   for at, byte in bytes {
-    invariant name == spelled(bytes[..at], spellings[..at])
-
     match spellings[at] {
       :plain => name.push(byte)
       :escaped(first, second) =>

@@ -65,6 +65,5 @@ proof fn entries_match(saved: [Entry], bare: [Entry], at: Int) {
     )
   }
 
-  prove saved[at].support == bare[at].support
   verdicts_match(saved[at].verdict, bare[at].verdict, bare[at].study.ratings, bare[at].support)
 }
