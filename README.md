@@ -41,7 +41,7 @@ same as another's, `bytes` gives its path below the archive's top, ready to past
 |-|-|
 | `-t`, `--table FILE` | The old encoding, which the catalog calls `legacy`. Lines look like `0xB0A1 0xAC00 # comment`, as in the Unicode Consortium's CP949.TXT. Required, except with `--apply` or `--undo`. |
 | `-w`, `--words FILE` | More familiar words, such as your clubs and members, in UTF-8 with white space between them. May be repeated. src/words.txt has those that are built in. |
-| `--json` | Prints a JSON object to a line, with the percent-encoded `raw_path` and every reading's steps, `score` and `support`. Only a `mac` reading has `"accents_split":true`. |
+| `--json` | Prints a JSON object to a line, with the percent-encoded `raw_path` and every reading's steps, `score` and `support`. Only a `mac` reading has `"accents_split":true`, and only a `web` one has `"web":true`. |
 | `--plan` | Prints a plan of renames in place of the catalog. |
 | `--apply PLAN` | Renames the files as the plan says. |
 | `--undo PLAN` | Gives them their old names back. |
@@ -50,7 +50,7 @@ Give at most one of the last four.
 
 A survey exits with 0 for a whole catalog or plan, 1 if part of the archive couldn't be listed or was
 missed because it moved during the survey, 2 for bad input and 3 if output was lost. It keeps the
-catalog in memory: 780,000 names took 5 s and 670 MB.
+catalog in memory: 300,000 names took 3 s and 280 MB, and as many web names 4 s and 340 MB.
 
 ## Renaming the files
 
@@ -136,6 +136,18 @@ readings that it had before, with the same scores. Their routes end in `mac`, as
 A name isn't recovered if only some of its accents are split, if it was mistaken for the old encoding
 before it reached a Mac, if Korean was added to it after it was garbled, or if it has lost bytes.
 
+**Names from the web board** look like `%C8%B8%C0%C7%B7%CF.hwp`, which is 회의록.hwp. An escape is `%`
+and two hex digits, in either case, and stands for that byte. A web name is all ASCII, and has two
+escapes in a row that both stand for bytes beyond ASCII. Its escapes are decoded once, and it gets the
+readings that those bytes would get as a name, with the same scores, support and worth as evidence.
+Their routes end in `web`, as in `legacy, web`. If the bytes have no reading, the name stays `ascii`.
+`bytes`, `raw_path` and a plan's OLD give the name as it is on disk.
+- Every other character stands for itself, even a stray `%`. So does a `+`, though it may have meant a
+  space.
+- A name isn't recovered if it was escaped twice, as `%25C8%25B8.hwp` was, or had Korean typed on
+  afterward, as `%C8%B8_최종.hwp` did. Nor is one without two such escapes in a row, such as `%8Cc.hwp`
+  for 똠. These are read as they're written, and may be `clear`.
+
 A reading loses points for each character beyond ASCII: 3 in a familiar word, 10 for an everyday
 syllable, 20 for a rare one, and so on (src/scoring.stet). The clear names in the same folder then
 add up to 6 points of support for their encoding, and 3 for a word in common.
@@ -181,8 +193,14 @@ no evidence about its siblings. That takes no points from it. It doesn't look li
   That good input is surveyed, with your table and words, is only tested.
 - A name's scores don't depend on any other file, and a reading that's clear by those scores is the
   one that's picked. Neighbors never get a reading picked that's 10 points behind another.
-- Support comes from all of the clear names in the same folder that aren't ASCII, and from no others.
-  Its points are proved too, but cutting a name into words is only tested.
+- Support comes from all of the clear names in the same folder that don't read as ASCII, and from no
+  others. Its points are proved too, but cutting a name into words is only tested.
+- Where its decoded bytes have readings, a web name gets the readings, scores, support, pick and
+  confidence that a file with those bytes would get in its place, and its siblings fare the same
+  either way. Which names are web names, and what their decoded bytes are, is proved too.
+- Any other name is read from its bytes as they are, with no escape decoded. That its readings and
+  scores are what they were before web names were read, and that only web readings are marked `web`,
+  are only tested.
 - Given the readings that were found and their scores, each confidence is given just when the table
   above says. A name is ambiguous if and only if two or more readings share the most points, and then
   it shows just those, each once.
@@ -213,8 +231,9 @@ no evidence about its siblings. That takes no points from it. It doesn't look li
   a kill, a power cut or a disk error at each step of a small plan, and on a real file system.
 
 **Checked on every name:** a reading is reversed and compared with the name's bytes before it's
-offered. It's proved that no reading skips this. That the reversal itself is right is tested,
-against Python's codecs on about 85,000 garbled and random names, with every kind of garbling above.
+offered. It's proved that no reading skips this. It's proved too that a web name's escapes are put
+back exactly, each digit in its own case. That the rest of the reversal is right is tested, against
+Python's codecs on about 90,000 garbled and random names, with every kind of garbling above.
 
 **Only tested,** besides:
 - Listing the archive, reading the table and the words, the scores, what else looks like text, and
