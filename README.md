@@ -187,60 +187,64 @@ no evidence about its siblings. That takes no points from it. It doesn't look li
 
 ## What's proved, and what isn't
 
-**Proved,** for every run that doesn't panic:
-- Each name that was listed has exactly one row. A survey that ends with 0 or 1 has printed each row
-  once, or with `--plan` each line that was drafted from them, and nothing else on standard output.
-  That good input is surveyed, with your table and words, is only tested.
+Each proof holds for every run that doesn't panic. None says that a name's true reading is found or
+picked, so read a plan before you apply it.
+
+**Proved about reading names:**
+- No reading is offered without a check, made on every name, that reversing its steps gives back the
+  name's bytes. A web name's escapes are put back exactly, each digit in its own case. The other steps
+  of the reversal are only tested.
 - A name's scores don't depend on any other file, and a reading that's clear by those scores is the
   one that's picked. Neighbors never get a reading picked that's 10 points behind another.
 - Support comes from all of the clear names in the same folder that don't read as ASCII, and from no
   others. Its points are proved too, but cutting a name into words is only tested.
-- Where its decoded bytes have readings, a web name gets the readings, scores, support, pick and
-  confidence that a file with those bytes would get in its place, and its siblings fare the same
-  either way. Which names are web names, and what their decoded bytes are, is proved too.
-- Any other name is read from its bytes as they are, with no escape decoded. That its readings and
-  scores are what they were before web names were read, and that only web readings are marked `web`,
-  are only tested.
-- Given the readings that were found and their scores, each confidence is given just when the table
-  above says. A name is ambiguous if and only if two or more readings share the most points, and then
-  it shows just those, each once.
-- A reading with a run of Western gibberish is never clear or likely, whatever is beside it. Which
-  characters are Western or everyday symbols, joining split accents, finding a familiar word, and
-  that nothing else counts as a run are only tested.
-- A row's path is its folder's, and then the reading that was picked, or all that tie. The row's first
-  line begins with its confidence and ends with that path. If the name isn't clear, or another row
-  has the very same path, the row ends with its bytes. That escaping a reading or its bytes keeps
-  their meaning is only tested.
+- Given the readings and their scores, each confidence is given just when the table above says. A
+  name is ambiguous just when two or more readings share the most points, and it shows those, each
+  once.
+- A reading with a run of Western gibberish is never clear or likely, whatever is beside it. **The
+  name can still be clear by another wrong reading,** as `°¨».hwp` is by `째짢쨩.hwp`. Which characters
+  are Western or everyday symbols, and that nothing else counts as a run, are only tested.
+- Just the web names are decoded, and as described above. If the decoded bytes have readings, the name
+  gets the readings, scores, support, pick and confidence that a file with those bytes would get in
+  its place. Its siblings fare the same either way.
+
+**Proved about the catalog:**
+- Each name that was listed has exactly one row. A survey that ends with 0 or 1 has printed each row
+  once, or with `--plan` each line of the plan, and nothing else on standard output.
+- If the listing notices that it missed something, the run doesn't exit with 0. Noticing is only
+  tested, and **a folder that's renamed twice during a survey can be missed without a word.**
+- A row's path is its folder's, and then the reading that was picked, or all that tie. Its first line
+  begins with its confidence and ends with that path. If the name isn't clear, or another row has the
+  very same path, the row ends with its bytes.
 - The record for `--json` has that path and confidence and every reading, and marks as best just those
-  with the most points. Its other fields, and writing it as JSON, are only tested.
+  with the most points.
 - No name can forge a line of either catalog or of a plan, or put an ASCII control character such as
   ESC in one. Escaping unsafe characters beyond ASCII is only tested.
-- If the listing notes a gap, the run doesn't exit with 0. Noticing a gap, and the message for it, are
-  only tested: locked folders on a simulated machine and a real file system, and a move during the
-  survey on the simulated one.
-- A drafted plan has only comments for a name that isn't clear or likely. Its other lines never give
-  an unfit name, the very name that a sibling has, or one name to two siblings. Which lines there are,
-  their readings and numbers, and comparing names in composed form are only tested.
-- Without `--apply` or `--undo`, the program makes no call that changes a file.
-- With them, its only change is the standard library's rename that replaces nothing, from one fit name
-  to another in the same folder, and only once the whole plan has been accepted. That this folder is
-  the line's, inside FOLDER and reached by no link, is only tested.
-- No two lines of an accepted plan use one name in one folder. Reading a line's text is only tested.
-- Applying a line can only rename its old name to its new one, and undoing it only the reverse. Which
-  outcome a line has, and that an undo gives every name back, are only tested: against a model, with
-  a kill, a power cut or a disk error at each step of a small plan, and on a real file system.
 
-**Checked on every name:** a reading is reversed and compared with the name's bytes before it's
-offered. It's proved that no reading skips this. It's proved too that a web name's escapes are put
-back exactly, each digit in its own case. That the rest of the reversal is right is tested, against
-Python's codecs on about 90,000 garbled and random names, with every kind of garbling above.
+**Proved about renaming:**
+- A plan from `--plan` has only comments for a name that isn't clear or likely. Its other lines never
+  give an unfit name, the very name that a sibling has, or one name to two siblings. Which lines there
+  are, their readings and numbers, and comparing names in composed form are only tested.
+- Without `--apply` or `--undo`, the program makes no call that changes a file.
+- With them, its only change is a rename that replaces nothing, from one fit name to another in the
+  same folder. That this is the line's folder, inside FOLDER and reached by no link, is only tested.
+- Nothing is renamed until the plan has been accepted, and no two of an accepted plan's renames use
+  one name in one folder. That a bad line gets the whole plan refused is only tested.
+- A line can only rename its old name to its new one, or the reverse. That `--apply` goes forward and
+  `--undo` back, which outcome a line has, and that an undo gives every name back are only tested.
+  Those tests use a model, a real file system, and a kill, a power cut or a disk error at each step of
+  a small plan.
 
 **Only tested,** besides:
-- Listing the archive, reading the table and the words, the scores, what else looks like text, and
-  finding the true reading (with or without split accents).
-- That a reading rates the same with its accents whole or split, on drawn texts and on every accented
+- Input: listing the archive, reading the table, the words and a plan's text, and that good input is
+  surveyed with your table and words.
+- Readings: finding the true one, and reversing it. That's compared with Python's codecs on about
+  90,000 garbled and random names, with every kind of garbling above. Also that only web readings are
+  marked `web`, and that other names read and score as they did before web names were read.
+- Scores: the points, finding familiar words, joining split accents and what else looks like text. A
+  reading rates the same with its accents whole or split, on drawn texts and on every accented
   character but the angstrom sign, which keeps its own score.
-- That different texts stay different once they're escaped, on every character and on drawn texts,
-  and that bash finds a file by its `bytes`.
-- The order of the rows, their routes, their `or` and `tied` lines, and showing `bytes` for paths that
-  only look the same, as `café` does with and without a split accent.
+- Output: that a plan's lines and the JSON are written out correctly, that escaping keeps a name's
+  meaning and keeps different names different, and that bash finds a file by its `bytes`. Also the
+  order of the rows, their routes, their `or` and `tied` lines, the JSON's other fields, and showing
+  `bytes` for paths that only look the same, as `café` does with and without a split accent.
