@@ -89,3 +89,66 @@ These follow the tickets or README.md, but could hurt. Each was tried.
   but no real archive is that deep.
 
 Not tried: NFS, disks that ignore case, and power cuts.
+
+## 2027-01-07, of 2d62ae2
+
+No new bug was found. The code hasn't changed since the review above, so its two bugs and eight
+questions stand. This one looked at what that one left: the table and the words, the two catalogs,
+keyboard letters, support from siblings, files that depend on each other, and the system's limits.
+
+### For the owner to decide
+
+These follow the tickets or README.md, or neither says, but they could hurt. Each was tried, with the
+table from demo/make_table.py unless it says otherwise. The numbers go on from those above.
+
+9. **Should a plan spare, or README.md warn of, names that other files rely on?** It warns only of
+   links. In a git repository whose branch is 축제 in a Mac's letters, the plan renamed
+   `.git/refs/heads/축제`, and `git log` then said that the branch had no commits. `--undo` mended it.
+   A picture is renamed too though a saved web page refers to it by its old bytes.
+10. **Should files that belong together get the same number?** Take `축제 영상.avi` and its subtitles
+    `축제 영상.smi` in the old encoding, beside another `축제 영상.avi` in UTF-8. The plan numbers the
+    old video but not its subtitles, which then go with the wrong video. A Mac's `공약.pdf` and
+    `._공약.pdf` are parted likewise, and a taken `백업.tar.gz` becomes `백업.tar (2).gz`.
+11. **Should a keyboard consonant that could end a syllable also be read as standing alone?**
+    `ㅇㅔㅁㅌㅣㅋㅋ.jpg`, for 엠티ㅋㅋ, is `clear` as `엠팈ㅋ.jpg`, and gets a live line. Its true reading
+    isn't even in the JSON, where README.md says to look. That happened to 122 of the 270 built-in
+    words with ㅋㅋ after them. Letters as they're typed fare no better: `ㅌㅗㅇㄷㅏㄹㄱ.jpg` is `clear` as
+    `통달ㄱ.jpg`, not 통닭, and `ㅎㅗㅣㅇㅡㅣㄹㅗㄱ.hwp` is `clear` and unjoined. You kept the joining as it
+    is, but the examples that you were shown were only `ㅇㅡㅇ` and ㅠㅠ.
+12. **Should a sibling that was mistaken for Latin-1 support a reading that was mistaken for the old
+    encoding?** An intact UTF-8 `pdf책.zip` is `ambiguous` alone. Beside just one `utf-8 as latin-1`
+    name, it's `likely` as `pdfå.zip`, by `utf-8 as legacy`, and gets a live line. So does `pc창.jpg`
+    become `likely` as `pcâ.jpg` beside three. README.md says only that siblings support "their
+    encoding", which is UTF-8 for both readings.
+13. **Should README.md list these wrong clear names too?** All get live lines.
+    - A garbled name whose case was changed afterward. `çð»ýè¸ ¿¹»ê.hwp`, from 학생회 예산, is read as
+      `嗚생甕 예산.hwp`, and its capitals as `학쁨회 예뽈.HWP`. Of the 270 words, 189 were clear and
+      wrong in small letters, and 165 in capitals.
+    - A name in another old encoding. `会议记录.doc` in GBK is read as `삔累션쩌.doc`, and `größe.txt`
+      in Latin-1 bytes as `gr秤e.txt`.
+14. **Should `--plan` make a comment of a line whose OLD is over 255 bytes?** NTFS and exFAT allow
+    such names, and 30 syllables in a Mac's letters can do it. The line is live, and the plan is then
+    refused whole, with its line number. No such disk was at hand, so this was seen only in a
+    throwaway test, with the tests' table, that drafted a plan and read it back.
+
+### What else was tried, and held
+
+- 120 random archives with 49,568 names, half of them with a Johab table. Given the readings, scores
+  and confidences, a model in Python gave the same order, paths, twins, support and text catalog, and
+  turned each reading back into its bytes from the JSON's fields. Each archive was renamed by a plan
+  and then by a second one, and undoing both gave every name back.
+- Tables in the Unicode Consortium's layout, doubled, empty, in UTF-16, or with their columns swapped,
+  and word lists that were split by a Mac, not UTF-8, or 9 MB in one word. Each was read or refused.
+  A table that's cut short is accepted without a word, and names that need the rest lose their readings.
+- 15,074 intact UTF-8 names, most of them chosen for having a second reading. None with Hangul or
+  hanja was clear and wrong. Siblings made some likely and wrong, as in item 12.
+- 21,275 surveys on ext4 and tmpfs, while files were saved over, deleted and made again, or swapped
+  for folders and links. None panicked, followed a link or had a row twice. Three exited with 0 and
+  lacked a file that was being deleted and made again, which is much like bug 2.
+- Renaming pipes, sockets, broken links and hostile names, across a mount point, and in folders of
+  each mode. Signals during a survey, a limit of 6 open files, a limit on the output's size, and an
+  output pipe that doesn't block. No run that lost output exited with 0.
+- 100,000 garbled names from a Mac, of up to 250 bytes, took 1.5 s. 300,000 names that were six
+  folders deep took 2 s, but 890 MB, where README.md gives 280 MB for as many names.
+
+Still not tried: NFS, disks that ignore case, and power cuts.
