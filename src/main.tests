@@ -813,3 +813,87 @@ test "web names give and get support, and may be doubtful or ambiguous" with sce
     expect_output("--table table.txt --plan club", plan)
   })
 }
+
+// Just the characters that the cases below need.
+const mixed_table = """
+  0x9CEC 0xC496
+  0xA285 0xC94C
+  0xB7CF 0xB85D
+  0xBBEA 0xC0B0
+  0xBDEF 0xC3D9
+  0xBEC8 0xC548
+  0xBFB9 0xC608
+  0xBFBD 0xC619
+  0xC0C7 0xC758
+  0xC2A8 0xC9E2
+  0xC2B0 0xC9F8
+  0xC2B1 0xC9F9
+  0xC2B4 0xCA08
+  0xC2BB 0xCA29
+  0xC2BC 0xCA4C
+  0xC3A2 0xCC3D
+  0xC3A5 0xCC45
+  0xC3A7 0xCC4C
+  0xC4A2 0xCE59
+  0xC8A3 0xD638
+  0xC8AB 0xD64D
+  0xC8B8 0xD68C
+  0xECB5 0xF9E4
+  0xEFBF 0x5360
+  """
+
+fn with_mixed_club(paths: [Text], scene: fn()) {
+  with_archive(paths.map(path => concat([path])), () => {
+    write_file("table.txt", mixed_table)
+    scene()
+  })
+}
+
+test "UTF-8 that's clear as the old encoding is only a comment in the plan" with scenarios {
+  paths: List<Text> = [
+    "°¨».hwp",
+    "Â´Ã§Â¼Â±.hwp",
+    "\u{fffd}".repeat(4) + ".hwp",
+    "%C8%B8%C0%C7%B7%CF_%EC%B5%9C%EC%A2%85.hwp",
+    "¿¹»ê¾È.xls",
+  ]
+  surveyed: List<Text> = [
+    `clear       legacy                  占쏙옙占쏙옙.hwp`,
+    `clear       legacy as latin-1       예산안.xls`,
+    `clear       legacy                  째짢쨩.hwp`,
+    `clear       legacy as latin-1       쨈챌쩌짹.hwp`,
+    "clear       legacy, web             회의록_\u{f9e4}쒖쥌.hwp",
+  ]
+  plan: List<Text> = [
+    `# check $'\xef\xbf\xbd\xef\xbf\xbd\xef\xbf\xbd\xef\xbf\xbd.hwp' -> 占쏙옙占쏙옙.hwp`,
+    `$'\xc2\xbf\xc2\xb9\xc2\xbb\xc3\xaa\xc2\xbe\xc3\x88.xls' -> 예산안.xls`,
+    `# check $'\xc2\xb0\xc2\xa8\xc2\xbb.hwp' -> 째짢쨩.hwp`,
+    `# check $'\xc3\x82\xc2\xb4\xc3\x83\xc2\xa7\xc3\x82\xc2\xbc\xc3\x82\xc2\xb1.hwp' -> 쨈챌쩌짹.hwp`,
+    "# check $'%C8%B8%C0%C7%B7%CF_%EC%B5%9C%EC%A2%85.hwp' -> 회의록_\u{f9e4}쒖쥌.hwp",
+  ]
+  with_mixed_club(paths, () => {
+    expect_output("--table table.txt club", surveyed)
+    expect_output("--table table.txt --plan club", plan)
+  })
+}
+
+test "a true name may be held back too, but not its contents or its twin" with scenarios {
+  paths: List<Text> = [
+    "È¸Ä¢.hwp",
+    "È¸Ä¢ È¸Ä¢.hwp",
+    "È¸Ä¢È¸ÀÇ·Ï.hwp",
+    "È«Ã¢È£/¿¹»ê¾È.xls",
+    "È«Ã¢È£.hwp",
+    "í™\u{8d}ì°½í˜¸.hwp",
+  ]
+  plan: List<Text> = [
+    `# check $'\xc3\x88\xc2\xab\xc3\x83\xc2\xa2\xc3\x88\xc2\xa3' -> 홍창호`,
+    `$'\xc3\x88\xc2\xab\xc3\x83\xc2\xa2\xc3\x88\xc2\xa3/\xc2\xbf\xc2\xb9\xc2\xbb\xc3\xaa\xc2\xbe\xc3\x88.xls' -> 예산안.xls`,
+    `# check $'\xc3\x88\xc2\xab\xc3\x83\xc2\xa2\xc3\x88\xc2\xa3.hwp' -> 홍창호.hwp`,
+    `$'\xc3\xad\xe2\x84\xa2\xc2\x8d\xc3\xac\xc2\xb0\xc2\xbd\xc3\xad\xcb\x9c\xc2\xb8.hwp' -> 홍창호.hwp`,
+    `$'\xc3\x88\xc2\xb8\xc3\x84\xc2\xa2 \xc3\x88\xc2\xb8\xc3\x84\xc2\xa2.hwp' -> 회칙 회칙.hwp`,
+    `$'\xc3\x88\xc2\xb8\xc3\x84\xc2\xa2.hwp' -> 회칙.hwp`,
+    `$'\xc3\x88\xc2\xb8\xc3\x84\xc2\xa2\xc3\x88\xc2\xb8\xc3\x80\xc3\x87\xc2\xb7\xc3\x8f.hwp' -> 회칙회의록.hwp`,
+  ]
+  with_mixed_club(paths, () => expect_output("--table table.txt --plan club", plan))
+}
