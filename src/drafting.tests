@@ -2,8 +2,10 @@ import system { FileKind }
 import unicode
 import ./archive { Item, item_at }
 import ./code_pages
+import ./readings { Reading }
 import ./samples { cp949, in_cp949 }
 import ./vocabulary
+import ./mapping
 
 const words = vocabulary.built_in()
 
@@ -194,6 +196,111 @@ test "a drafted plan is read back, and so is any reading that's chosen from it" 
     if line.kind is :doubtful | :ambiguous and line.new_name is some(name) and is_fit(name) {
       chosen = format_line(line, entries).trim_prefix("# {line.kind.name} ")
       expect plans.parse(chosen).renames.map(rename => rename.new_name) == [concat([name])]
+    }
+  }
+}
+
+// This adds the codes that read U+FFFD twice, and 최종, in UTF-8.
+const wider_table = mapping.parse(
+  samples.table_file + "0xEFBF 0x5360\n0xECB5 0xF9E4\n0x9CEC 0xC496\n0xA285 0xC94C\n"
+) catch _ {
+  panic("the table is valid")
+}
+
+// In the old encoding, 회, 칙 and 창 are valid UTF-8, 똠 ends in ASCII, and ㅎㅚ joins into 회.
+type Piece = two_valid | four_valid | invalid | ends_in_ascii | letters | space | lost | typed_on
+
+fn Piece.bytes(self) -> List<u8> {
+  match self {
+    :two_valid => in_cp949("회")
+    :four_valid => in_cp949("칙창")
+    :invalid => in_cp949("예산")
+    :ends_in_ascii => in_cp949("똠")
+    :letters => in_cp949("ㅎㅚ")
+    :space => concat([" "])
+    :lost => concat(["\u{fffd}\u{fffd}"])
+    :typed_on => concat(["최종"])
+  }
+}
+
+// Follows a reading's route from the name on disk, where the program goes back from the text.
+fn bytes_read(name: [u8], reading: Reading) -> List<u8>? {
+  saved = if reading.web is none { copy name } else { name.percent_decode_lenient() }
+  mistake = reading.mistaken_for else return saved
+  garbled = try saved.utf8()
+  page = match mistake {
+    :latin_1 => code_pages.latin_1
+    :windows_1252 => code_pages.windows_1252
+    :cp437 => code_pages.cp437
+    :legacy | :utf8 => wider_table
+  }
+
+  page.encode(if reading.accents_split { unicode.nfc(garbled) } else { garbled })
+}
+
+fn has_long_utf8_piece(bytes: [u8]) -> Bool {
+  var piece = List<u8>()
+  for byte in concat([bytes, " "]) {
+    if byte >= 0x80 {
+      piece.push(byte)
+    } else {
+      if piece.size >= 6 and piece.utf8() is not none { return true }
+      piece.clear()
+    }
+  }
+
+  false
+}
+
+fn expect_held_back_by_rule(names: [List<u8>]) {
+  entries = survey.survey(Set.of(names).keys().map(name => item_at(name)), wider_table, words)
+  lines = draft(catalog.arrange(entries), entries)
+  for at, entry in entries {
+    own = lines.filter(line => line.entry == at).map(line => (line.kind.name, line.new_name))
+    if entry.verdict is :clear(picked) | :likely(picked)
+        and entry.study.readings[picked].encoding is :legacy
+        and bytes_read(entry.item.name, entry.study.readings[picked]) is some(bytes)
+        and has_long_utf8_piece(bytes) {
+      expect own == [("check", entry.study.readings[picked].text)]
+    } else {
+      expect own.all(((label, _)) => label != "check")
+    }
+  }
+}
+
+type Route = direct | latin_1 | cp437 | mac
+
+fn Route.name_for(self, pieces: [Piece], is_from_web: Bool) -> List<u8> {
+  bytes = pieces.flat_map(piece => piece.bytes())
+  name = match self {
+    :direct => bytes
+    :latin_1 => concat([Text.from_latin1(bytes)])
+    :cp437 => concat([code_pages.cp437.decode(bytes) else panic("any byte will do")])
+    :mac => concat([unicode.nfd(Text.from_latin1(bytes))])
+  }
+
+  if is_from_web { concat([name.percent_encode()]) } else { name }
+}
+
+test "just the names with a long piece of UTF-8 are held back, by whatever route" (
+  files: List<(List<Piece>, Route, Bool)>,
+) {
+  expect_held_back_by_rule(
+    files.map(((pieces, route, is_from_web)) => route.name_for(pieces, is_from_web))
+  )
+}
+
+test "that holds for any three pieces, alone or beside a name that may make them likely" {
+  route = each(Route.all)
+  is_from_web = each(false, true)
+  sibling = route.name_for([:invalid], is_from_web)
+  for first in Piece.all {
+    for second in Piece.all {
+      for third in Piece.all {
+        name = route.name_for([first, second, third], is_from_web)
+        expect_held_back_by_rule([name])
+        expect_held_back_by_rule([name, sibling])
+      }
     }
   }
 }
