@@ -27,6 +27,7 @@ None.
     those bytes would get in its place.
 15. In a folder with no web name, no escape is decoded, so none changes a reading, a score or a
     confidence.
+16. A plan from `--plan` never has a live line for a name that README.md says is held back.
 
 ## Other rules
 - Folders, links, pipes and hidden files are all cataloged, and each name of a hard-linked file is.
@@ -63,6 +64,8 @@ None.
 - In a readable name, a backslash or an invisible or control character is written as `\u{N}`.
 - In a plan, a doubtful name's picked reading comes first. An ambiguous name's readings are in the
   order of its `tied` and `or` lines. These comments keep their label even if their NEW is unfit.
+- A name that's `utf-8 as legacy` is in UTF-8, and so is never held back. For a `split` name, the bytes
+  that count are those of its separate letters.
 - A file isn't its own sibling, so a Mac's name can be joined without getting a number. An unfit NEW
   is given to nobody, so it takes no name or number from a sibling. A link is numbered as a file is.
 - A plan's lines may end in CR LF, and it may begin with a byte-order mark. A line of nothing but

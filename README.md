@@ -74,6 +74,11 @@ where a folder above it is renamed too. NEW is the last name alone, in UTF-8, wi
 backslash or an invisible character.
 - A clear or likely name gets a line, unless its bytes are its reading already. A doubtful or
   ambiguous one gets a comment for each reading, and an unreadable one a comment with no NEW.
+- A clear or likely name is **held back** if it may be UTF-8 that was read as the old encoding. That's
+  when its route begins with `legacy`, and the bytes that were read so, cut at each byte below 0x80,
+  have a piece of six bytes or more that's valid UTF-8 as a whole. Its line is `# check OLD -> NEW`,
+  even if NEW is unfit, and it takes no name or number. What's inside such a folder keeps its lines.
+  A few true names, such as 홍창호, are held back too, so choose those by hand.
 - Outside those comments, a NEW is taken if a sibling has it or has been given it, comparing names in
   Unicode's composed form. Free names are given out first. Then each taken one gets the first free
   number from ` (2)` on, before its last dot, or at the end for a folder or a name with no dot after
@@ -180,6 +185,10 @@ no evidence about its siblings. That takes no points from it. It doesn't look li
 - A mix of hanja, kana and Hangul looks like text, even where it's gibberish. So UTF-8 that was
   mistaken for the old encoding may be left as it is: `遺り릭` for 붪긯, whose syllables are rare, and
   `寃곗궛.hwp` for 결산, once it has been on a Mac. Cut UTF-8 can read as such a mix too.
+- Other UTF-8 may be read as the old encoding. `°¨».hwp`, which is 감사 cut and then garbled, reads as
+  `째짢쨩.hwp`, and a name that was mistaken for Latin-1 twice fares likewise. Four lost characters
+  (U+FFFD) read as `占쏙옙占쏙옙`, and an old 회의록 with `_최종` added in UTF-8 as `회의록_理쒖쥌`. A plan
+  holds these back, but not those whose pieces of UTF-8 are under six bytes or touch other Korean.
 - Keyboard letters are joined wherever they spell syllables, so the face in `사진ㅇㅡㅇ` makes it
   `사진응`. But one ㅠㅠ keeps a whole name unjoined, as in `ㅎㅚㅇㅢㄹㅗㄱㅠㅠ`.
 - The scores favor Korean, so a short foreign name or another sign may be taken for the old encoding.
@@ -225,6 +234,8 @@ picked, so read a plan before you apply it.
 - A plan from `--plan` has only comments for a name that isn't clear or likely. Its other lines never
   give an unfit name, the very name that a sibling has, or one name to two siblings. Which lines there
   are, their readings and numbers, and comparing names in composed form are only tested.
+- It has only comments for a name that the program finds to be held back. That it finds just the
+  names that the rule above describes is only tested.
 - Without `--apply` or `--undo`, the program makes no call that changes a file.
 - With them, its only change is a rename that replaces nothing, from one fit name to another in the
   same folder. That this is the line's folder, inside FOLDER and reached by no link, is only tested.

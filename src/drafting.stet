@@ -3,13 +3,17 @@ import unicode
 import ./archive { Item }
 import ./catalog { Row }
 import ./escaping { escape_bytes, escape_text, is_one_line }
+import ./mapping { Mapping }
 import ./plans { is_fit }
 import ./survey { Entry }
 
 part proofs/drafting
 
+// Shorter pieces of true names are often valid UTF-8 by chance, as 회칙 is.
+const min_suspect_bytes = 6
+
 // Every kind of line but `rename` is a comment.
-pub type Kind = rename | unfit | doubtful | ambiguous | unreadable
+pub type Kind = rename | check | unfit | doubtful | ambiguous | unreadable
 
 // `entry` is a position in the survey.
 pub data Line { kind: Kind, entry: Int, new_name: Text? }
@@ -19,7 +23,7 @@ spec fn are_siblings(entries: [Entry], first: Int, second: Int) -> Bool {
 }
 
 // Returns the plan's lines, in the order of the catalog's rows.
-pub fn draft(rows: [Row], entries: [Entry]) -> List<Line> {
+pub fn draft(rows: [Row], entries: [Entry], legacy: Mapping) -> List<Line> {
   // Only a clear or likely name is renamed unless its owner chooses, and only to a fit name.
   claim every line in result {
     if line.kind is :rename {
@@ -27,6 +31,11 @@ pub fn draft(rows: [Row], entries: [Entry]) -> List<Line> {
         and line.new_name is some(name)
         and is_fit(name)
     }
+  }
+
+  // Nor is a name that's held back.
+  claim every line in result {
+    if line.kind is :rename { not is_held_back(entries[line.entry], legacy) }
   }
 
   // No file is given a name that a sibling has, or that a sibling is given.
@@ -46,12 +55,12 @@ pub fn draft(rows: [Row], entries: [Entry]) -> List<Line> {
     }
   }
 
-  new_names = give_names(rows, entries)
-  rows.flat_map(row => lines_for(row.entry, entries[row.entry], new_names[row.entry]))
+  new_names = give_names(rows, entries, legacy)
+  rows.flat_map(row => lines_for(row.entry, entries[row.entry], new_names[row.entry], legacy))
 }
 
 // Returns each entry's new name, if it needs one. That may be unfit, and is then given to nobody.
-fn give_names(rows: [Row], entries: [Entry]) -> List<Text?> {
+fn give_names(rows: [Row], entries: [Entry], legacy: Mapping) -> List<Text?> {
   claim result.size == entries.size and is_clash_free(entries, result)
 
   var holders = Holders {}
@@ -66,6 +75,8 @@ fn give_names(rows: [Row], entries: [Entry]) -> List<Text?> {
     invariant new_names.size == entries.size and knows_old_names(holders, entries, entries.size)
     invariant knows_new_names(holders, entries, new_names)
     invariant is_clash_free(entries, new_names)
+
+    if is_held_back(entries[row.entry], legacy) { continue }
 
     folder = entries[row.entry].item.folder
     name = wanted_name(entries[row.entry]) else continue
@@ -103,6 +114,18 @@ fn wanted_name(entry: Entry) -> Text? {
   if text.bytes == entry.item.name { none } else { text }
 }
 
+// Whether a clear or likely name is read in the old encoding, but a piece of it may well be UTF-8.
+fn is_held_back(entry: Entry, legacy: Mapping) -> Bool {
+  :clear(picked) | :likely(picked) = entry.verdict else return false
+  reading = entry.study.readings[picked]
+  if reading.encoding is not :legacy { return false }
+
+  bytes = reading.encoded(legacy) else panic("every reading can be reversed")
+  bytes
+    .split_where(byte => byte < 0x80)
+    .any(piece => piece.size >= min_suspect_bytes and piece.utf8() is not none)
+}
+
 fn numbered(name: Str, number: Int, item: Item) -> Text {
   if item.kind is not :folder and name.cut_last('.') is (stem, some(extension)) and stem != "" {
     "{stem} ({number}).{extension}"
@@ -130,9 +153,12 @@ fn Holders.add(edit self, folder: [u8], name: Str, entry: Int) {
   if holder != :only(entry) { holder = :several }
 }
 
-fn lines_for(at: Int, entry: Entry, new_name: Text?) -> List<Line> {
+fn lines_for(at: Int, entry: Entry, new_name: Text?, legacy: Mapping) -> List<Line> {
   texts = entry.study.readings.map(reading => reading.text)
   match entry.verdict {
+    :clear(picked) | :likely(picked) if is_held_back(entry, legacy) => [
+      Line { kind: :check, entry: at, new_name: texts[picked] },
+    ]
     :clear(_) | :likely(_) => {
       name = new_name else return []
       [Line { kind: if is_fit(name) { :rename } else { :unfit }, entry: at, new_name: name }]

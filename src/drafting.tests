@@ -11,7 +11,8 @@ const words = vocabulary.built_in()
 
 fn plan_of(items: [Item]) -> List<Text> {
   entries = survey.survey(items, cp949, words)
-  draft(catalog.arrange(entries), entries).map(line => format_line(line, entries).trim_suffix("\n"))
+  draft(catalog.arrange(entries), entries, cp949)
+    .map(line => format_line(line, entries).trim_suffix("\n"))
 }
 
 test "a clear or likely name gets a line, unless its bytes are its reading already" {
@@ -89,6 +90,15 @@ test "a name in another folder isn't taken" {
 
 test "a comment's name is never numbered" {
   expect new_names_of([item_at("é"), item_at("Ã©")]) == ["Ã©", "é", "챕", "é", "챕"]
+}
+
+test "a name that's held back keeps its label, and takes no name or number" {
+  name = each("", "x".repeat(249)) + "홍창호"
+  held = "# check $'{escape_bytes(in_cp949(name))}' -> {name}"
+  expect plan_of([item_at(name), item_at(in_cp949(name))]) == [held]
+
+  twins = [item_at("홍창호"), item_at(in_cp949("홍창호")), item_at(Text.from_latin1("홍창호"))]
+  expect new_names_of(twins) == ["홍창호 (2)", "홍창호"]
 }
 
 test "an unfit name takes no number from the next" {
@@ -179,12 +189,13 @@ test "a drafted plan is read back, and so is any reading that's chosen from it" 
   names = Set.of(
     raw_names
       + texts.map(text => concat([in_cp949("예산"), text]))
+      + texts.map(text => concat([in_cp949("홍창호"), text]))
       + texts.map(text => concat([text, "é"]))
       + texts.map(text => concat(["%BF%B9%BB%EA", text.percent_encode()]))
   )
   items = names.keys().filter(name => is_fit(name)).map(name => item_at(name))
   entries = survey.survey(items, cp949, words)
-  lines = draft(catalog.arrange(entries), entries)
+  lines = draft(catalog.arrange(entries), entries, cp949)
 
   plan = plans.parse(lines.map(line => format_line(line, entries)).join(""))
   expect plan.renames.map(rename => (rename.item, rename.new_name))
@@ -193,7 +204,9 @@ test "a drafted plan is read back, and so is any reading that's chosen from it" 
       .map(line => (items[line.entry], concat([line.new_name else ""])))
 
   for line in lines {
-    if line.kind is :doubtful | :ambiguous and line.new_name is some(name) and is_fit(name) {
+    if line.kind is :check | :doubtful | :ambiguous
+        and line.new_name is some(name)
+        and is_fit(name) {
       chosen = format_line(line, entries).trim_prefix("# {line.kind.name} ")
       expect plans.parse(chosen).renames.map(rename => rename.new_name) == [concat([name])]
     }
@@ -254,7 +267,7 @@ fn has_long_utf8_piece(bytes: [u8]) -> Bool {
 
 fn expect_held_back_by_rule(names: [List<u8>]) {
   entries = survey.survey(Set.of(names).keys().map(name => item_at(name)), wider_table, words)
-  lines = draft(catalog.arrange(entries), entries)
+  lines = draft(catalog.arrange(entries), entries, wider_table)
   for at, entry in entries {
     own = lines.filter(line => line.entry == at).map(line => (line.kind.name, line.new_name))
     if entry.verdict is :clear(picked) | :likely(picked)

@@ -155,11 +155,11 @@ fn run(options: Options) -> u8 {
   // With or without gaps, what's printed is the catalog or the plan of all that was listed.
   claim if succeeds and result <= 1 {
     any archive.list(_) returned listing {
-      any survey.survey(items, _, _) returned entries {
+      any survey.survey(items, old_encoding, _) returned entries {
         rows = catalog.arrange(entries)
         items == listing.items
           and if options.plan {
-            io.printed() == drafting.draft(rows, entries)
+            io.printed() == drafting.draft(rows, entries, old_encoding)
               .flat_map(line => drafting.format_line(line, entries).bytes)
           } else {
             io.printed() == rows.flat_map(row => format_row(row, entries, options.json).bytes)
@@ -175,7 +175,7 @@ fn run(options: Options) -> u8 {
   entries = survey.survey(listing.items, legacy, words)
   rows = catalog.arrange(entries)
   if options.plan {
-    print_plan(drafting.draft(rows, entries), entries) catch e {
+    print_plan(drafting.draft(rows, entries, legacy), entries) catch e {
       return report(:output_lost, "the plan is incomplete: {e}")
     }
   } else {

@@ -59,9 +59,14 @@ pub fn Reading.restore(self, legacy: Mapping) -> List<u8>? {
   if @web is some(spellings) { web_names.encode(bytes, spellings) } else { bytes }
 }
 
-fn Reading.before_web(self, legacy: Mapping) -> List<u8>? {
+// Returns the bytes that were read in the reading's encoding.
+pub fn Reading.encoded(self, legacy: Mapping) -> List<u8>? {
   spelled = if @joining is some(joining) { hangul.split(@text, joining) } else { @text }
-  encoded = try @encoding.encode(spelled, legacy)
+  @encoding.encode(spelled, legacy)
+}
+
+fn Reading.before_web(self, legacy: Mapping) -> List<u8>? {
+  encoded = try @encoded(legacy)
   mistake = @mistaken_for else return encoded
   garbled = try mistake.decode(encoded, legacy)
   (if @accents_split { unicode.nfd(garbled) } else { garbled }).into_bytes()
