@@ -897,3 +897,16 @@ test "a true name may be held back too, but not its contents or its twin" with s
   ]
   with_mixed_club(paths, () => expect_output("--table table.txt --plan club", plan))
 }
+
+test "a sibling that was mistaken for Latin-1 leaves an intact name ambiguous" with scenarios {
+  surveyed: List<Text> = [
+    `ambiguous   ?                       {pdf책.zip|pdfå.zip}`,
+    `  tied      utf-8                   pdf책.zip`,
+    `  tied      utf-8 as legacy         pdfå.zip`,
+    `  bytes                             $'pdf\xec\xb1\x85.zip'`,
+    `clear       utf-8 as latin-1        회의록.hwp`,
+  ]
+  with_mixed_club(["pdf책.zip", Text.from_latin1("회의록.hwp")], () => {
+    expect_output("--table table.txt club", surveyed)
+  })
+}
