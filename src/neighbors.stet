@@ -24,7 +24,12 @@ pub spec fn support_from(witnesses: [Reading], reading: Reading) -> Int {
 }
 
 spec fn were_made_alike(a: Reading, b: Reading) -> Bool {
-  a.encoding == b.encoding and (a.mistaken_for is none) == (b.mistaken_for is none)
+  a.encoding == b.encoding
+    and (a.mistaken_for == b.mistaken_for or (has_western_mistake(a) and has_western_mistake(b)))
+}
+
+spec fn has_western_mistake(reading: Reading) -> Bool {
+  reading.mistaken_for is some(:latin_1 | :windows_1252 | :cp437)
 }
 
 spec fn has_word(witnesses: [Reading], word: Str) -> Bool {
@@ -33,7 +38,12 @@ spec fn has_word(witnesses: [Reading], word: Str) -> Bool {
 
 // Names that have nothing in common with a reading never speak for it, however many there are.
 pub proof fn strangers_give_no_support(witnesses: [Reading], reading: Reading) {
-  require every witness in witnesses { witness.encoding != reading.encoding }
+  require every witness in witnesses {
+    witness.encoding != reading.encoding
+      or (has_western_mistake(witness) and reading.mistaken_for is some(:legacy))
+      or (witness.mistaken_for is some(:legacy) and has_western_mistake(reading))
+  }
+
   require every word in words_in(reading.text) { not has_word(witnesses, word) }
   claim support_from(witnesses, reading) == 0
 }

@@ -20,6 +20,34 @@ test "a name that was converted twice isn't supported by those that weren't" {
   expect evidence_of(9, 0).support_for(Reading { ..book, mistaken_for: :latin_1 }) == 0
 }
 
+test "a Western mistake and one for the old encoding give each other no points for encoding" {
+  western = each(Charset.latin_1, :windows_1252, :cp437)
+  (own, other) = each((western, Charset.legacy), (Charset.legacy, western))
+  reading = Reading { text: "책", encoding: :utf8, mistaken_for: own }
+  var evidence = Evidence.new()
+  evidence.add(Reading { ..reading, text: "예산", mistaken_for: other })
+  expect evidence.support_for(reading) == 0
+
+  // The stranger still counts among the siblings, and so does a word in common.
+  evidence.add(Reading { ..reading, text: "결산" })
+  expect evidence.support_for(reading) == 2
+  expect evidence.support_for(Reading { ..reading, text: "예산" }) == 5
+}
+
+test "the Western mistakes all support each other" {
+  var evidence = Evidence.new()
+  evidence.add(Reading {
+    ..book,
+    text: "예산",
+    mistaken_for: each(Charset.latin_1, :windows_1252, :cp437),
+  })
+
+  expect evidence.support_for(Reading {
+    ..book,
+    mistaken_for: each(Charset.latin_1, :windows_1252, :cp437),
+  }) == 3
+}
+
 test "a garbled name gives and gets the same support whether or not it has been on a Mac" {
   garbled = Reading { ..book, mistaken_for: :latin_1 }
   var evidence = Evidence.new()
