@@ -155,7 +155,9 @@ Their routes end in `web`, as in `legacy, web`. If the bytes have no reading, th
 
 A reading loses points for each character beyond ASCII: 3 in a familiar word, 10 for an everyday
 syllable, 20 for a rare one, and so on (src/scoring.stet). The clear names in the same folder then
-add up to 6 points of support for their encoding, and 3 for a word in common.
+add up to 6 points of support for their encoding, and 3 for a word in common. The 6 go by the share
+of them that have the reading's encoding and its kind of mistake: none, the old encoding, or any of
+Latin-1, Windows-1252 and CP437.
 
 Each of `© ® £ ¥ § ¼ ½ ¾` counts as an everyday symbol, at 10 points, when it has no character beyond
 ASCII directly before or after it. Elsewhere it's rare. So `© 2009.jpg` ties with `짤 2009.jpg`, and

@@ -6,13 +6,18 @@ import ./verdicts { Support }
 const encoding_points = 7
 const shared_word_points = 3
 
-// Names that were made alike. Which Western character set a name was mistaken for is left out,
-// since most names can't tell them apart, and so are splitting, of syllables or of accents, and web
-// escapes, which say nothing of the encoding.
-data Origin { encoding: Charset, was_converted_twice: Bool }
+// Names that were made alike. The Western character sets all count as Latin-1, since most names
+// can't tell them apart. Splitting, of syllables or of accents, and web escapes are left out, since
+// they say nothing of the encoding.
+data Origin { encoding: Charset, mistaken_for: Charset? }
 
 fn origin_of(reading: Reading) -> Origin {
-  Origin { encoding: reading.encoding, was_converted_twice: reading.mistaken_for is not none }
+  mistaken_for: Charset? = match reading.mistaken_for {
+    some(:windows_1252 | :cp437) => :latin_1
+    else => reading.mistaken_for
+  }
+
+  Origin { encoding: reading.encoding, mistaken_for }
 }
 
 // The support that a reading is due from these clear readings: up to 6 points for the share of them
