@@ -2,6 +2,7 @@
 import file_details
 import io
 import sim
+import tasks
 import unicode
 import server/scenarios {
   CommandResult, main_host, read_file, run_command, start_command, write_file,
@@ -319,6 +320,77 @@ test "whatever moves and whenever, a survey that succeeds has every file" with s
       expect result.exit_code == 1
       expect result.stderr.starts_with("namesurvey: couldn't list all of ")
     }
+  })
+}
+
+fn operations_of(arguments: Str) -> Int {
+  before = sim.file_operations()
+  _ = run_command(arguments)
+  sim.file_operations() - before
+}
+
+// A disk's clock ticks before and after each move.
+fn move(from: Str, to: Str) {
+  _ = tasks.sleep(1ms)
+  io.Folder.open_to_edit(".").rename(from, to)
+  _ = tasks.sleep(1ms)
+}
+
+// Lets a running command go on until just before its `count`th file operation from now.
+fn move_after(count: Int, from: Str, to: Str) {
+  moved = tasks.Notify.new()
+  (_, done) = sim.pause_at_file_operation(
+    count,
+    1m,
+    () => { _ = moved.wait(1s) },
+    _ => {
+      move(from, to)
+      moved.wake_all()
+    },
+  )
+
+  if done is none { move(from, to) }
+}
+
+// Surveys the archive once for each pair of moments at which its file 2 can be moved by `places`.
+fn expect_no_silent_loss(places: (Str, Str, Str)) {
+  (start, middle, end) = places
+  write_file("small", small_table)
+  opening = operations_of("-t small nowhere")
+  last = operations_of("-t small club")
+  for first in opening..=last {
+    for second in first + 1..=last + 1 {
+      process = start_command("-t small club")
+      move_after(first, start, middle)
+      move_after(second - first, middle, end)
+      if process.wait_for_exit(1m) == 0 {
+        expect process.stdout().contains("/2\n") and process.stderr() == ""
+      } else {
+        expect process.exit_code() == 1
+        expect process.stderr().starts_with("namesurvey: couldn't list all of ")
+      }
+
+      if end != start { move(end, start) }
+    }
+  }
+
+  expect run_command("-t small club").exit_code == 0
+}
+
+test "whatever moves twice and whenever, a survey that succeeds has every file" with scenarios {
+  set_time_limit(120s)
+  with_archive(["a/1", "m/n/2"].map(path => concat([path])), () => {
+    expect_no_silent_loss(
+      each(
+        ("club/m", "club/y", "club/x"),
+        ("club/m", "club/y", "club/m"),
+        ("club/m/n", "club/m/o", "club/m/n"),
+        ("club/m/n", "club/a/n", "club/m/n"),
+        ("club/m/n/2", "club/a/2", "club/m/n/2"),
+        ("club/m/n/2", "outside", "club/a/2"),
+        ("club/m/n/2", "outside", "club/m/n/2"),
+      )
+    )
   })
 }
 
