@@ -28,13 +28,15 @@ None.
 15. In a folder with no web name, no escape is decoded, so none changes a reading, a score or a
     confidence.
 16. A plan from `--plan` never has a live line for a name that README.md says is held back.
+17. If a file or folder is missing from my catalog because it moved during the survey, I'm told, and
+    the run doesn't exit with 0, within the limits that README.md gives.
 
 ## Other rules
 - Folders, links, pipes and hidden files are all cataloged, and each name of a hard-linked file is.
   No link is followed, except the folder on the command line. Mounted disks are entered.
 - The archive is listed twice, and the catalog is of the first listing. A name that only the second
-  has, because it was moved or added meanwhile, is reported as not listed, and the run exits with 1.
-  A name that has gone meanwhile may still be in the catalog.
+  has is reported as not listed, and so is a folder whose times show a change since the first began.
+  The top is written as `$'.'`. A name that has gone meanwhile may still be in the catalog.
 - Entries are sorted by readable name, in code point order, with a folder's contents after it.
 - A confidence is about the last name in a path. Each folder above has its own entry.
 - Only siblings that are clear and don't read as plain ASCII are evidence. A parent folder's name isn't.

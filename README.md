@@ -48,9 +48,20 @@ same as another's, `bytes` gives its path below the archive's top, ready to past
 
 Give at most one of the last four.
 
-A survey exits with 0 for a whole catalog or plan, 1 if part of the archive couldn't be listed or was
-missed because it moved during the survey, 2 for bad input and 3 if output was lost. It keeps the
-catalog in memory: 300,000 names took 3 s and 280 MB, and as many web names 4 s and 340 MB.
+A survey exits with 0 for a whole catalog or plan, 1 if part of the archive couldn't be listed or may
+have been missed because it moved during the survey, 2 for bad input and 3 if output was lost. It
+keeps the catalog in memory: 300,000 names took 3 s and 280 MB, and as many web names 4 s and 340 MB.
+
+**If the archive changes during a survey,** standard error says where something may be missing. The
+survey lists it twice, and compares the names and each folder's times. So it may also report a folder
+that only had a file deleted or saved over, or its mode changed. It relies on those times:
+- A move can go unnoticed in the first tick of the disk's clock after the listing begins, which is a
+  few milliseconds, or 2 s on FAT.
+- Where a disk doesn't keep its folders' times, or a network disk gives old ones from its cache, only
+  the names that the second listing finds are reported.
+- If a network disk's clock is wrong, a file that's moved out of a folder before that's listed can go
+  unnoticed, unless the second listing finds it. A clock that's ahead can also get a folder reported
+  that changed just before the survey.
 
 ## Renaming the files
 
@@ -223,7 +234,7 @@ picked, so read a plan before you apply it.
 - Each name that was listed has exactly one row. A survey that ends with 0 or 1 has printed each row
   once, or with `--plan` each line of the plan, and nothing else on standard output.
 - If the listing notices that it missed something, the run doesn't exit with 0. Noticing is only
-  tested, and **a folder that's renamed twice during a survey can be missed without a word.**
+  tested, with one move or two at every moment of a small survey, and on a real disk.
 - A row's path is its folder's, and then the reading that was picked, or all that tie. Its first line
   begins with its confidence and ends with that path. If the name isn't clear, or another row has the
   very same path, the row ends with its bytes.

@@ -75,7 +75,8 @@ fn report_gaps(gaps: [archive.Gap]) -> u8 {
   claim report.calls.size == gaps.size
 
   for gap in gaps {
-    _ = report(:incomplete, "couldn't list all of $'{escape_bytes(gap.path)}': {gap.reason}")
+    path = if gap.path.is_empty() { "." } else { escape_bytes(gap.path) }
+    _ = report(:incomplete, "couldn't list all of $'{path}': {gap.reason}")
   }
 
   if gaps.is_empty() { Exit.complete.code } else { Exit.incomplete.code }

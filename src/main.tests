@@ -329,11 +329,11 @@ fn operations_of(arguments: Str) -> Int {
   sim.file_operations() - before
 }
 
-// A disk's clock ticks before and after each move.
+// The disk's clock, which is coarser than the program's, ticks before and after each move.
 fn move(from: Str, to: Str) {
-  _ = tasks.sleep(1ms)
+  _ = tasks.sleep(100ms)
   io.Folder.open_to_edit(".").rename(from, to)
-  _ = tasks.sleep(1ms)
+  _ = tasks.sleep(100ms)
 }
 
 // Lets a running command go on until just before its `count`th file operation from now.
