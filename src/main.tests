@@ -650,6 +650,23 @@ test "a bad line stops the whole plan before anything is renamed" with scenarios
   })
 }
 
+test "a plan that was cut short isn't applied, but can be undone" with scenarios {
+  with_archive([concat(["a.hwp"]), concat(["b.hwp"])], () => {
+    write_file("cut.txt", "$'a.hwp' -> 예산안.hwp\n$'b.hwp' -> 회의")
+    expect run_command("--apply cut.txt club") == CommandResult {
+      exit_code: 2,
+      stderr: "namesurvey: cut.txt: line 2: the line break is missing, so the plan may have been cut short\n",
+    }
+
+    expect paths_on_disk() == ["a.hwp", "b.hwp"]
+
+    write_file("one.txt", "$'a.hwp' -> 예산안.hwp\n# The end")
+    expect_output("--apply one.txt club", ["1 renamed, 0 already done, 0 failed"])
+    expect_output("--undo cut.txt club", ["1 renamed, 1 already done, 0 failed"])
+    expect paths_on_disk() == ["a.hwp", "b.hwp"]
+  })
+}
+
 // Each file's path before and after the plan below. It has its old path as its contents.
 const moves: List<(Text, Text)> = [
   ("a/1", "A/one"),
