@@ -667,6 +667,25 @@ test "a plan that was cut short isn't applied, but can be undone" with scenarios
   })
 }
 
+test "wherever a plan is cut, the whole plan undoes what was applied" with scenarios {
+  with_archive([concat(["a.hwp"]), concat(["b"])], () => {
+    ending = each("\n", "\r\n")
+    lines: List<Text> = ["\u{feff}# 계획", "$'a.hwp' -> 예산.hwp", " ", "$'b' -> c d"]
+    whole = lines.map(line => line + ending).join("")
+    write_file("whole", whole)
+    for size in 0..=whole.size {
+      write_file("cut", whole.bytes[..size])
+      applied = run_command("--apply cut club")
+      if applied.exit_code != 0 {
+        expect applied.exit_code == 2 and paths_on_disk() == ["a.hwp", "b"]
+      }
+
+      expect run_command("--undo whole club").exit_code == 0
+      expect paths_on_disk() == ["a.hwp", "b"]
+    }
+  })
+}
+
 // Each file's path before and after the plan below. It has its old path as its contents.
 const moves: List<(Text, Text)> = [
   ("a/1", "A/one"),
