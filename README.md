@@ -109,7 +109,8 @@ OLD. Blank lines and those that begin with `#` are skipped. Here, choose 챕:
 
 The whole plan is read first. If a line has another form, an unfit NEW or an OLD with an unfit part,
 or two lines use the very same name in one folder, whether as old or new, it says `line N`, renames
-nothing and exits with 2. Otherwise each line has one outcome:
+nothing and exits with 2. So it does if the last line has no line feed and isn't blank or a comment,
+since the plan may have been cut short. Otherwise each line has one outcome:
 
 | Outcome | |
 |-|-|
@@ -121,7 +122,8 @@ It exits with 1 if any line failed, and otherwise 0. A plan of 100,000 lines too
 100 folders, and 7 s in 25,000, since each folder is synced to the disk.
 
 **4. Take it back,** if you need to, with the plan as you applied it. This does all the same, from
-each new name back to the old, and works on a plan that was only partly applied.
+each new name back to the old, and works on a plan that was only partly applied. It doesn't need the
+last line feed.
 
     tmp/namesurvey --undo tmp/plan.txt tmp/club
     9 renamed, 0 already done, 0 failed

@@ -197,7 +197,7 @@ test "a drafted plan is read back, and so is any reading that's chosen from it" 
   entries = survey.survey(items, cp949, words)
   lines = draft(catalog.arrange(entries), entries, cp949)
 
-  plan = plans.parse(lines.map(line => format_line(line, entries)).join(""))
+  plan = plans.parse(lines.map(line => format_line(line, entries)).join(""), :apply)
   expect plan.renames.map(rename => (rename.item, rename.new_name))
     == lines
       .filter(line => line.kind is :rename)
@@ -208,7 +208,7 @@ test "a drafted plan is read back, and so is any reading that's chosen from it" 
         and line.new_name is some(name)
         and is_fit(name) {
       chosen = format_line(line, entries).trim_prefix("# {line.kind.name} ")
-      expect plans.parse(chosen).renames.map(rename => rename.new_name) == [concat([name])]
+      expect plans.parse(chosen, :apply).renames.map(rename => rename.new_name) == [concat([name])]
     }
   }
 }

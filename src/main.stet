@@ -8,8 +8,8 @@ import ./drafting
 import ./escaping { escape_bytes }
 import ./json_lines
 import ./mapping { BadLine, Mapping, NoTwoByteCodes }
-import ./plans { Plan }
-import ./renaming { Attempt, Direction }
+import ./plans { Direction, Plan }
+import ./renaming { Attempt }
 import ./survey { Entry }
 import ./vocabulary { Vocabulary }
 
@@ -110,9 +110,9 @@ fn load_vocabulary(files: [cli.File]) -> Vocabulary {
   words
 }
 
-fn load_plan(file: cli.File) -> Plan {
+fn load_plan(file: cli.File, direction: Direction) -> Plan {
   bytes = read_input(file)
-  plans.parse(bytes) catch bad {
+  plans.parse(bytes, direction) catch bad {
     fail BadInput { message: "{file.text()}: line {bad.line_number}: {bad.problem.message()}" }
   }
 }
@@ -211,7 +211,7 @@ fn report_attempts(attempts: [Attempt]) -> u8 {
 }
 
 fn run_plan(file: cli.File, direction: Direction, folder: Path) -> u8 {
-  plan = load_plan(file)
+  plan = load_plan(file, direction)
   report_attempts(renaming.carry_out(plan, direction, folder))
 }
 

@@ -48,10 +48,11 @@ pub fn Plan.new_name_of(self, item: Item) -> [u8] {
   if @renames[user].item.name == item.name { @renames[user].new_name } else { item.name }
 }
 
-pub type Problem = malformed | unfit_old | unfit_new | shares_name(line_number: Int)
+pub type Problem = unfinished | malformed | unfit_old | unfit_new | shares_name(line_number: Int)
 
 pub fn Problem.message(self) -> Text {
   match self {
+    :unfinished => "the line break is missing, so the plan may have been cut short"
     :malformed => "expected $'OLD' -> NEW, each escaped as the catalog would"
     :unfit_old => "a part of OLD {unfit_reasons}"
     :unfit_new => "NEW {unfit_reasons}"
@@ -63,12 +64,20 @@ const unfit_reasons = "is empty, . or .., is over 255 bytes, or has a slash or a
 
 pub data BadPlan { line_number: Int, problem: Problem }
 
-pub fn parse(file: [u8]) -> Plan {
+pub type Direction = apply | undo
+
+pub fn parse(file: [u8], direction: Direction) -> Plan {
   var plan = Plan { renames: [], users: Map() }
-  for index, line in (file.strip_prefix("\u{feff}") else file).lines() {
+  lines = (file.strip_prefix("\u{feff}") else file).lines()
+  for index, line in lines {
     if line.trim().is_empty() or line.starts_with("#") { continue }
 
+    // A plan that was cut short can still be undone, since it may have been applied.
     line_number = index + 1
+    if direction is :apply and line_number == lines.size and not file.ends_with("\n") {
+      fail BadPlan { line_number, problem: :unfinished }
+    }
+
     plan.add(parse_line(line, line_number)) catch problem { fail BadPlan { line_number, problem } }
   }
 

@@ -14,7 +14,8 @@ test is_fit {
 }
 
 fn renames_in(file: [u8]) -> List<(Int, List<u8>, List<u8>)> {
-  parse(file).renames.map(rename => (rename.line_number, rename.item.path(), rename.new_name))
+  parse(file, :apply).renames
+    .map(rename => (rename.line_number, rename.item.path(), rename.new_name))
 }
 
 test "comments and blank lines are skipped, but counted" {
@@ -24,9 +25,17 @@ test "comments and blank lines are skipped, but counted" {
   expect renames_in("").is_empty()
 }
 
+test "a last line needs its line feed to be applied, unless it's blank or a comment" {
+  cut = each("$'b' -> c", "$'b' -> c\r", "$'b")
+  expect parse("$'a' -> z\n{cut}", :apply) fails BadPlan { line_number: 2, problem: :unfinished }
+  expect parse("a\n{cut}", :apply) fails BadPlan { line_number: 1, problem: :malformed }
+  expect renames_in("$'a' -> z\n" + each("", " \t", "\r", "# The end")).size == 1
+  expect parse("$'a' -> z\n$'b' -> c", :undo).renames.size == 2
+}
+
 test "all that follows the first arrow is the new name" {
   name = each("six -> 6.txt", "$'a' -> b", " a ", "# a", "...")
-  expect renames_in("$'1 -> 2' -> {name}") == [(1, concat(["1 -> 2"]), concat([name]))]
+  expect renames_in("$'1 -> 2' -> {name}\n") == [(1, concat(["1 -> 2"]), concat([name]))]
 }
 
 test "any fit names can be written in a plan, and are read back" (bytes: List<u8>, text: Text) {
@@ -34,7 +43,7 @@ test "any fit names can be written in a plan, and are read back" (bytes: List<u8
   if bytes.split('/').all(name => is_fit(name)) and is_fit(text) {
     expect renames_in(file) == [(1, concat(["a/", bytes]), concat([text]))]
   } else {
-    expect parse(file) fails BadPlan { line_number: 1, problem: :unfit_old | :unfit_new }
+    expect parse(file, :apply) fails BadPlan { line_number: 1, problem: :unfit_old | :unfit_new }
   }
 }
 
@@ -55,10 +64,13 @@ test "a line of another form is refused" {
     "$'a' -> b\rc",
     "$'a' -> b\0",
   )
-  expect parse("$'x' -> y\n{line}\n") fails BadPlan { line_number: 2, problem: :malformed }
+  expect parse("$'x' -> y\n{line}\n", :apply) fails BadPlan { line_number: 2, problem: :malformed }
 }
 
-expect parse(concat(["$'a' -> ", [0xc8, 0xb8, 0xc0]])) fails BadPlan { problem: :malformed, .. }
+test "a line that isn't UTF-8 is refused" {
+  file = concat(["$'a' -> ", [0xc8, 0xb8, 0xc0], "\n"])
+  expect parse(file, :apply) fails BadPlan { problem: :malformed, .. }
+}
 
 test "an unfit name is refused, however it's spelled" {
   path = each(
@@ -74,15 +86,15 @@ test "an unfit name is refused, however it's spelled" {
     `a\x00`,
     "a".repeat(256) + "/b",
   )
-  expect parse("$'{path}' -> b") fails BadPlan { line_number: 1, problem: :unfit_old }
+  expect parse("$'{path}' -> b\n", :apply) fails BadPlan { line_number: 1, problem: :unfit_old }
 
   name = each("", ".", "..", "../a", "a/b", `a\u{2f}b`, `\u{2e}`, `a\u{00}`, "가".repeat(86))
-  expect parse("$'a' -> {name}") fails BadPlan { line_number: 1, problem: :unfit_new }
+  expect parse("$'a' -> {name}\n", :apply) fails BadPlan { line_number: 1, problem: :unfit_new }
 }
 
 test "two lines can't use one name in one folder, as old or as new" {
   line = each("$'d/a' -> b", "$'d/a' -> c", "$'d/c' -> b", "$'d/b' -> c", `$'d/c' -> \u{61}`)
-  expect parse("$'d/a' -> b\n$'d' -> e\n{line}\n") fails BadPlan {
+  expect parse("$'d/a' -> b\n$'d' -> e\n{line}\n", :apply) fails BadPlan {
     line_number: 3,
     problem: :shares_name(1),
   }
@@ -90,5 +102,5 @@ test "two lines can't use one name in one folder, as old or as new" {
 
 test "they can in two folders, or if the names only look the same" {
   lines = ["$'a' -> a", "$'a/a' -> é", "$'b/a' -> é", "$'b/c' -> e\u{301}", "$'b/A' -> É"]
-  expect parse(lines.join("\n")).renames.size == 5
+  expect parse(lines.join("\n") + "\n", :apply).renames.size == 5
 }

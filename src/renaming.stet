@@ -3,9 +3,7 @@
 import io
 import system { FsError, decode_file_name, raw_name_bytes }
 import ./archive { Item, item_at }
-import ./plans { Plan, Rename }
-
-pub type Direction = apply | undo
+import ./plans { Direction, Plan, Rename }
 
 pub type Outcome = renamed | already_done | failed(Obstacle)
 

@@ -10,7 +10,8 @@ fn make_file(path: Str, contents: Str = "") {
 }
 
 fn outcomes_of(lines: [Text], direction: Direction = :apply) -> List<Outcome> {
-  carry_out(plans.parse(lines.join("\n")), direction, "club").map(attempt => attempt.outcome)
+  plan = plans.parse(lines.join("\n") + "\n", direction)
+  carry_out(plan, direction, "club").map(attempt => attempt.outcome)
 }
 
 test "a link is itself renamed, and is never followed or replaced" {
@@ -103,7 +104,10 @@ fn files_that_fit(drawn: [Names]) -> List<Names> {
 fn lines_that_fit(drawn: [Line]) -> List<Line> {
   var lines = List<Line>()
   for line in drawn {
-    _ = plans.parse((lines + [line]).map(kept => kept.text()).join("\n")) catch _ { continue }
+    _ = plans.parse((lines + [line]).map(kept => "{kept.text()}\n").join(""), :apply) catch _ {
+      continue
+    }
+
     lines.push(line)
   }
 
