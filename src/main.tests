@@ -548,6 +548,36 @@ test "two jobs at once are bad input" with scenarios {
   })
 }
 
+test "a second plan or table is refused, and nothing is done" with scenarios {
+  with_archive([concat(["a"]), concat(["d"])], () => {
+    write_file("one", "$'a' -> b\n")
+    write_file("two", "$'c' -> d\n")
+    (arguments, option) = each(
+      ("--apply two --apply one", "--apply"),
+      ("--apply=one --apply=one", "--apply"),
+      ("--undo one --undo two", "--undo"),
+      ("--table cp949 --table cp949", "--table"),
+      ("--table cp949 -t cp949 --plan", "--table"),
+      ("-t cp949 -t cp949 --apply one", "--table"),
+    )
+    expect run_command("{arguments} club") == CommandResult {
+      exit_code: 2,
+      stderr: "namesurvey: {option} was given twice (see --help)\n",
+    }
+
+    expect paths_on_disk() == ["a", "d"]
+  })
+}
+
+test "the other options may be repeated" with scenarios {
+  with_archive([in_cp949("예산")], () => {
+    write_file("words", "챕챕\n")
+    option = each("--json", "--plan", "--words words")
+    once = run_command("-t cp949 {option} club")
+    expect once.exit_code == 0 and run_command("-t cp949 {option} {option} club") == once
+  })
+}
+
 const corrected_plan: List<Text> = [
   `# Checked by hand.`,
   `$'2004 \xc3\x87\xc3\x90\xc2\xbb\xc3\xbd\xc3\x88\xc2\xb8' -> 2004 학생회`,
