@@ -46,7 +46,7 @@ same as another's, `bytes` gives its path below the archive's top, ready to past
 | `--apply PLAN` | Renames the files as the plan says. |
 | `--undo PLAN` | Gives them their old names back. |
 
-Give at most one of the last four.
+Give at most one of the last four. A second `--table`, `--apply` or `--undo` is bad input.
 
 A survey exits with 0 for a whole catalog or plan, 1 if part of the archive couldn't be listed or may
 have been missed because it moved during the survey, 2 for bad input and 3 if output was lost. It

@@ -226,7 +226,7 @@ fn main() -> u8 {
     }
   }
 
-  options = cli.read<Options>("namesurvey") catch e { return cli.report(e) }
+  options = cli.read<Options>("namesurvey", reject_repeats: true) catch e { return cli.report(e) }
   {
     if options.apply is some(file) { return run_plan(file, :apply, options.archive.path()) }
     if options.undo is some(file) { return run_plan(file, :undo, options.archive.path()) }
