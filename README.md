@@ -51,6 +51,7 @@ Give at most one of the last four. A second `--table`, `--apply` or `--undo` is 
 A survey exits with 0 for a whole catalog or plan, 1 if part of the archive couldn't be listed or may
 have been missed because it moved during the survey, 2 for bad input and 3 if output was lost. It
 keeps the catalog in memory: 300,000 names took 3 s and 280 MB, and as many web names 4 s and 340 MB.
+Longer paths take more: as many names that were six folders deep took 890 MB.
 
 **If the archive changes during a survey,** standard error says where something may be missing. The
 survey lists it twice, and compares the names and each folder's times. So it may also report a folder
@@ -130,7 +131,17 @@ last line feed.
 
 **Careful:**
 - **Links can break.** A link is itself renamed, but what it points to isn't rewritten, so a link to
-  a renamed file or folder no longer leads there.
+  a renamed file or folder no longer leads there. The run doesn't say which links it broke.
+- **So can anything else that relies on a name,** such as a git branch with a Korean name, or a saved
+  web page and its pictures.
+- **Files that belong together are numbered separately.** `축제.avi` may become `축제 (2).avi` while its
+  subtitles become `축제.smi`. A taken `백업.tar.gz` becomes `백업.tar (2).gz`.
+- **A line that changes valid UTF-8 isn't marked,** unless it's held back. So an intact name that's
+  wrongly clear, such as `¢.txt` or `사진ㅇㅡㅇ.jpg`, gets a live line like any other.
+- **`--undo` can garble a file that was never renamed.** If a line's OLD isn't there and another file
+  has its NEW, as in a cleaned copy of the archive, that file is given the old name.
+- On a disk such as NTFS or exFAT, a name may be over 255 bytes. Its line is live, and gets the whole
+  plan refused until you delete it.
 - **Renamed files are no longer evidence of their siblings' old encoding.** They count as UTF-8, so a
   later survey may read a name that you left differently. Settle the doubtful names in the first plan.
 - On a disk that ignores case or how accents are split, two spellings of a name count as both being
@@ -164,7 +175,8 @@ Their routes end in `web`, as in `legacy, web`. If the bytes have no reading, th
   space.
 - A name isn't recovered if it was escaped twice, as `%25C8%25B8.hwp` was, or had Korean typed on
   afterward, as `%C8%B8_최종.hwp` did. Nor is one without two such escapes in a row, such as `%8Cc.hwp`
-  for 똠. These are read as they're written, and may be `clear`.
+  for 똠. These are read as they're written, and may be `clear`. So is one that was cut inside a
+  character, or has escapes such as `%uD68C`. Nothing makes them stand out, and a plan leaves them out.
 
 A reading loses points for each character beyond ASCII: 3 in a familiar word, 10 for an everyday
 syllable, 20 for a rare one, and so on (src/scoring.stet). The clear names in the same folder then
@@ -195,7 +207,7 @@ no evidence about its siblings. That takes no points from it. It doesn't look li
 | `ambiguous` | The best readings tie, even with the neighbors. All are shown, as `{a\|b}`. |
 | `unreadable` | No reading gives back the bytes, as with most names that were cut inside a character. |
 
-**A wrong name can still be clear.** Its true reading, if it has one, is then only in the JSON.
+**A wrong name can still be clear.** Its true reading, if it's found, is then only in the JSON.
 - Western gibberish may be too short to make a run, as `È¸_최종.hwp` is for 회_최종.
 - A mix of hanja, kana and Hangul looks like text, even where it's gibberish. So UTF-8 that was
   mistaken for the old encoding may be left as it is: `遺り릭` for 붪긯, whose syllables are rare, and
@@ -206,6 +218,14 @@ no evidence about its siblings. That takes no points from it. It doesn't look li
   holds these back, but not those whose pieces of UTF-8 are under six bytes or touch other Korean.
 - Keyboard letters are joined wherever they spell syllables, so the face in `사진ㅇㅡㅇ` makes it
   `사진응`. But one ㅠㅠ keeps a whole name unjoined, as in `ㅎㅚㅇㅢㄹㅗㄱㅠㅠ`.
+- A keyboard consonant that can end a syllable always does, so `ㅇㅔㅁㅌㅣㅋㅋ` reads as `엠팈ㅋ`, and 엠티ㅋㅋ
+  isn't even in the JSON. Nor are two keys made into one letter: `ㄷㅏㄹㄱ` reads as `달ㄱ`, not 닭, and
+  `ㅎㅗㅣ` isn't joined.
+- A lone syllable in the old encoding after a small Latin letter may read as an accented letter, as
+  `ppt첫.hwp` does as `pptù.hwp`.
+- A garbled name whose case was changed afterward is misread, as `çð»ýè¸` is as `嗚생甕`, for 학생회.
+- So is a name in another old encoding: `会议记录.doc` in GBK reads as `삔累션쩌.doc`, and `größe.txt` in
+  Latin-1 as `gr秤e.txt`.
 - The scores favor Korean, so a short foreign name or another sign may be taken for the old encoding.
   `¢.txt` reads as `짖.txt`, and `«été»` as `ラt容`.
 

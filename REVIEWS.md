@@ -152,3 +152,9 @@ table from demo/make_table.py unless it says otherwise. The numbers go on from t
   folders deep took 2 s, but 890 MB, where README.md gives 280 MB for as many names.
 
 Still not tried: NFS, disks that ignore case, and power cuts.
+
+## Since then
+
+The ticket "Five faults that spoil a name or go unreported" (1fccbc4) settled all of the above. Bug 2
+and questions 5, 6 and 12 are fixed. For bug 1 and question 1, the catalog is as it was, and a plan
+holds the names back. README.md gives each of the other questions as a limit.
