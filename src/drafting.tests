@@ -5,7 +5,6 @@ import ./code_pages
 import ./readings { Reading }
 import ./samples { cp949, in_cp949 }
 import ./vocabulary
-import ./mapping
 
 const words = vocabulary.built_in()
 
@@ -213,13 +212,6 @@ test "a drafted plan is read back, and so is any reading that's chosen from it" 
   }
 }
 
-// This adds the codes that read U+FFFD twice, and 최종, in UTF-8.
-const wider_table = mapping.parse(
-  samples.table_file + "0xEFBF 0x5360\n0xECB5 0xF9E4\n0x9CEC 0xC496\n0xA285 0xC94C\n"
-) catch _ {
-  panic("the table is valid")
-}
-
 // In the old encoding, 회, 칙 and 창 are valid UTF-8, 똠 ends in ASCII, and ㅎㅚ joins into 회.
 type Piece = two_valid | four_valid | invalid | ends_in_ascii | letters | space | lost | typed_on
 
@@ -245,7 +237,7 @@ fn bytes_read(name: [u8], reading: Reading) -> List<u8>? {
     :latin_1 => code_pages.latin_1
     :windows_1252 => code_pages.windows_1252
     :cp437 => code_pages.cp437
-    :legacy | :utf8 => wider_table
+    :legacy | :utf8 => cp949
   }
 
   page.encode(if reading.accents_split { unicode.nfc(garbled) } else { garbled })
@@ -266,8 +258,8 @@ fn has_long_utf8_piece(bytes: [u8]) -> Bool {
 }
 
 fn expect_held_back_by_rule(names: [List<u8>]) {
-  entries = survey.survey(Set.of(names).keys().map(name => item_at(name)), wider_table, words)
-  lines = draft(catalog.arrange(entries), entries, wider_table)
+  entries = survey.survey(Set.of(names).keys().map(name => item_at(name)), cp949, words)
+  lines = draft(catalog.arrange(entries), entries, cp949)
   for at, entry in entries {
     own = lines.filter(line => line.entry == at).map(line => (line.kind.name, line.new_name))
     if entry.verdict is :clear(picked) | :likely(picked)

@@ -11,7 +11,7 @@ import ./samples { in_cp949, table_file }
 
 // Runs a scene on a machine that has the table cp949, and an empty file at each of these paths,
 // below the folder club.
-fn with_archive(paths: [List<u8>], scene: fn()) {
+fn with_archive(paths: [[u8]], scene: fn()) {
   scenarios.run(main, autostart: false, () => {
     write_file("cp949", table_file)
     for path in paths { write_file("club/{system.decode_file_name(path)}", "") }
@@ -19,53 +19,37 @@ fn with_archive(paths: [List<u8>], scene: fn()) {
   })
 }
 
+fn on_mac(path: Str) -> List<u8> { unicode.nfd(path).into_bytes() }
+
+fn text_of(lines: [Text]) -> Text { lines.map(line => "{line}\n").join("") }
+
+// Expects a command to succeed, and to print just these lines.
+fn expect_output(arguments: Str, lines: [Text]) {
+  expect run_command(arguments) == CommandResult { stdout: text_of(lines) }
+}
+
+fn expect_catalog(paths: [[u8]], lines: [Text]) {
+  with_archive(paths, () => expect_output("--table cp949 club", lines))
+}
+
+// The archive's paths, as the catalog writes those that are plain ASCII.
+fn paths_on_disk() -> List<Text> {
+  io.walk("club", _ => true).map(entry => {
+    if entry.stat.kind is :folder { "{entry.name}/" } else { entry.name }
+  })
+}
+
 test "names are read from their raw bytes, with help from their siblings" with scenarios {
-  with_archive([in_cp949("학생회/예산.xls"), in_cp949("학생회/책.hwp")], () => {
-    result = run_command("--table cp949 club")
-    expect result.exit_code == 0 and result.stderr == ""
-    expect result.stdout.lines() == [
+  expect_catalog(
+    [in_cp949("학생회/예산.xls"), in_cp949("학생회/책.hwp")],
+    [
       `clear       legacy                  학생회/`,
       `clear       legacy                  학생회/예산.xls`,
       `likely      legacy                  학생회/책.hwp`,
       `  or        utf-8                   å.hwp`,
       `  bytes                             $'\xc7\xd0\xbb\xfd\xc8\xb8/\xc3\xa5.hwp'`,
-    ]
-  })
-}
-
-// Just the syllables that the cases below need.
-const small_table = """
-  0xB0F8 0xACF5
-  0xB7CF 0xB85D
-  0xBBEA 0xC0B0
-  0xBBFD 0xC0DD
-  0xBCAD 0xC11C
-  0xBCF8 0xC21C
-  0xBDBA 0xC2A4
-  0xBEC8 0xC548
-  0xBFAC 0xC5F0
-  0xBFB9 0xC608
-  0xC0C7 0xC758
-  0xC1BE 0xC885
-  0xC2A9 0xC9E4
-  0xC2BD 0xCA4D
-  0xC3A5 0xCC45
-  0xC3D6 0xCD5C
-  0xC5CD 0xD130
-  0xC6F7 0xD3EC
-  0xC7D0 0xD559
-  0xC7E3 0xD5C8
-  0xC8B8 0xD68C
-  0xC8F1 0xD76C
-  """
-
-fn on_mac(path: Str) -> List<u8> { unicode.nfd(path).into_bytes() }
-
-fn expect_catalog(paths: [List<u8>], lines: [Str]) {
-  with_archive(paths, () => {
-    write_file("small", small_table)
-    expect run_command("--table small club") == CommandResult { stdout: lines.join("\n") + "\n" }
-  })
+    ],
+  )
 }
 
 test "a garbled name is traced back after a Mac has split its accents" with scenarios {
@@ -101,7 +85,7 @@ test "a name may have been on a Mac both before and after it was garbled" with s
 
 test "a garbled name and its copy from a Mac stay two entries" with scenarios {
   expect_catalog(
-    [on_mac("È¸ÀÇ·Ï.hwp"), concat(["È¸ÀÇ·Ï.hwp"])],
+    [on_mac("È¸ÀÇ·Ï.hwp"), "È¸ÀÇ·Ï.hwp"],
     [
       `clear       legacy as latin-1, mac  회의록.hwp`,
       `  bytes                             $'E\xcc\x80\xc2\xb8A\xcc\x80C\xcc\xa7\xc2\xb7I\xcc\x88.hwp'`,
@@ -138,7 +122,7 @@ test "a Mac's names that were never garbled stay clear as UTF-8" with scenarios 
 
 test "a garbled name that someone added Korean to is doubtful" with scenarios {
   expect_catalog(
-    [concat(["È¸ÀÇ·Ï_최종.hwp"])],
+    ["È¸ÀÇ·Ï_최종.hwp"],
     [
       `doubtful    utf-8                   È¸ÀÇ·Ï_최종.hwp`,
       `  bytes                             $'\xc3\x88\xc2\xb8\xc3\x80\xc3\x87\xc2\xb7\xc3\x8f_\xec\xb5\x9c\xec\xa2\x85.hwp'`,
@@ -147,17 +131,20 @@ test "a garbled name that someone added Korean to is doubtful" with scenarios {
 }
 
 test "a name that was cut and then garbled is doubtful, even among UTF-8 names" with scenarios {
-  expect_catalog(["ÇÐ»ýÈ.hwp", "예산안.xls", "회의록.hwp"].map(path => concat([path])), [
-    `doubtful    utf-8                   ÇÐ»ýÈ.hwp`,
-    `  bytes                             $'\xc3\x87\xc3\x90\xc2\xbb\xc3\xbd\xc3\x88.hwp'`,
-    `clear       utf-8                   예산안.xls`,
-    `clear       utf-8                   회의록.hwp`,
-  ])
+  expect_catalog(
+    ["ÇÐ»ýÈ.hwp", "예산안.xls", "회의록.hwp"],
+    [
+      `doubtful    utf-8                   ÇÐ»ýÈ.hwp`,
+      `  bytes                             $'\xc3\x87\xc3\x90\xc2\xbb\xc3\xbd\xc3\x88.hwp'`,
+      `clear       utf-8                   예산안.xls`,
+      `clear       utf-8                   회의록.hwp`,
+    ],
+  )
 }
 
 test "three Western characters are gibberish, but two or a row of symbols aren't" with scenarios {
   expect_catalog(
-    ["ìƒˆí„°_최종.zip", "È¸À.hwp", "größe.txt", "■■■ 예산안.xls"].map(path => concat([path])),
+    ["ìƒˆí„°_최종.zip", "È¸À.hwp", "größe.txt", "■■■ 예산안.xls"],
     [
       `clear       utf-8                   größe.txt`,
       `doubtful    utf-8                   È¸À.hwp`,
@@ -170,16 +157,13 @@ test "three Western characters are gibberish, but two or a row of symbols aren't
 }
 
 test "a listed word isn't gibberish" with scenarios {
-  with_archive([concat(["ΣΦΩ 회의록.hwp"]), concat(["ΓΘΣ 회의록.hwp"])], () => {
-    write_file("small", small_table)
+  with_archive(["ΣΦΩ 회의록.hwp", "ΓΘΣ 회의록.hwp"], () => {
     write_file("words", "ΣΦΩ\n")
-    result = run_command("--words words --table small club")
-    expect result.exit_code == 0 and result.stderr == ""
-    expect result.stdout.lines() == [
+    expect_output("--words words --table cp949 club", [
       `doubtful    utf-8                   ΓΘΣ 회의록.hwp`,
       `  bytes                             $'\xce\x93\xce\x98\xce\xa3 \xed\x9a\x8c\xec\x9d\x98\xeb\xa1\x9d.hwp'`,
       `clear       utf-8                   ΣΦΩ 회의록.hwp`,
-    ]
+    ])
   })
 }
 
@@ -205,7 +189,7 @@ test "gibberish from a Mac is doubtful, and is shown with its accents split" wit
 
 test "an intact sign ties with the syllable that has its bytes" with scenarios {
   expect_catalog(
-    [concat(["© 2009.jpg"])],
+    ["© 2009.jpg"],
     [
       `ambiguous   ?                       {© 2009.jpg|짤 2009.jpg}`,
       `  tied      utf-8                   © 2009.jpg`,
@@ -216,29 +200,31 @@ test "an intact sign ties with the syllable that has its bytes" with scenarios {
 }
 
 test "an intact sign is likely among UTF-8 names" with scenarios {
-  expect_catalog(["© 2009.jpg", "½.txt", "예산안.xls", "회의록.hwp"].map(path => concat([path])), [
-    `likely      utf-8                   © 2009.jpg`,
-    `  or        legacy                  짤 2009.jpg`,
-    `  bytes                             $'\xc2\xa9 2009.jpg'`,
-    `likely      utf-8                   ½.txt`,
-    `  or        legacy                  쩍.txt`,
-    `  bytes                             $'\xc2\xbd.txt'`,
-    `clear       utf-8                   예산안.xls`,
-    `clear       utf-8                   회의록.hwp`,
-  ])
+  expect_catalog(
+    ["© 2009.jpg", "½.txt", "예산안.xls", "회의록.hwp"],
+    [
+      `likely      utf-8                   © 2009.jpg`,
+      `  or        legacy                  짤 2009.jpg`,
+      `  bytes                             $'\xc2\xa9 2009.jpg'`,
+      `likely      utf-8                   ½.txt`,
+      `  or        legacy                  쩍.txt`,
+      `  bytes                             $'\xc2\xbd.txt'`,
+      `clear       utf-8                   예산안.xls`,
+      `clear       utf-8                   회의록.hwp`,
+    ],
+  )
 }
 
 test "the user's words can settle a name" with scenarios {
   with_archive([in_cp949("챕챕")], () => {
     write_file("words", "챕챕\n")
     expect run_command("-t cp949 club").stdout.starts_with("ambiguous")
-    expect run_command("-t cp949 -w words club")
-      == CommandResult { stdout: "clear       legacy                  챕챕\n" }
+    expect_output("-t cp949 -w words club", ["clear       legacy                  챕챕"])
   })
 }
 
 test "a folder that can't be listed is reported, and the rest is still cataloged" with scenarios {
-  with_archive([concat(["locked/a.txt"]), concat(["open/b.txt"])], () => {
+  with_archive(["locked/a.txt", "open/b.txt"], () => {
     // A folder that can't even be examined isn't known to be a folder.
     can_be_examined = each(true, false)
     if can_be_examined {
@@ -257,7 +243,7 @@ test "a folder that can't be listed is reported, and the rest is still cataloged
 }
 
 test "every gap is reported, and JSON has a line for each name that was listed" with scenarios {
-  with_archive([concat(["a/1"]), concat(["b\u{1b}[2J\n/2"]), concat(["c/3"])], () => {
+  with_archive(["a/1", "b\u{1b}[2J\n/2", "c/3"], () => {
     for folder in ["a", "b\u{1b}[2J\n"] { file_details.chmod("club/{folder}", 0) }
 
     result = run_command("-t cp949 --json club")
@@ -272,7 +258,7 @@ test "every gap is reported, and JSON has a line for each name that was listed" 
 }
 
 test "a folder that's renamed during the survey isn't left out in silence" with scenarios {
-  with_archive([concat(["a/1"]), concat(["z/2"])], () => {
+  with_archive(["a/1", "z/2"], () => {
     (result, _) = sim.pause_at_file_operation(
       each(1..=40),
       1m,
@@ -287,15 +273,8 @@ test "a folder that's renamed during the survey isn't left out in silence" with 
 // More file operations than a survey of the archive below takes.
 const last_operation = 60
 
-// The archive's paths, as the catalog writes those that are plain ASCII.
-fn paths_on_disk() -> List<Text> {
-  io.walk("club", _ => true).map(entry => {
-    if entry.stat.kind is :folder { "{entry.name}/" } else { entry.name }
-  })
-}
-
 test "whatever moves and whenever, a survey that succeeds has every file" with scenarios {
-  with_archive(["a/1", "m/2", "m/n/3", "z/4"].map(path => concat([path])), () => {
+  with_archive(["a/1", "m/2", "m/n/3", "z/4"], () => {
     // A file or a folder goes to a place that the walk reaches earlier, or to one that's later.
     from = each("m/2", "m/n", "m")
     to = each("a/moved", "b", "y", "z/moved")
@@ -355,7 +334,9 @@ fn move_after(count: Int, from: Str, to: Str) {
 // Surveys the archive once for each pair of moments at which its file 2 can be moved by `places`.
 fn expect_no_silent_loss(places: (Str, Str, Str)) {
   (start, middle, end) = places
-  write_file("small", small_table)
+
+  // The names are ASCII, and the whole table would make hundreds of surveys slow.
+  write_file("small", "0xC8B8 0xD68C # 회\n")
   opening = operations_of("-t small nowhere")
   last = operations_of("-t small club")
   for first in opening..=last {
@@ -379,7 +360,7 @@ fn expect_no_silent_loss(places: (Str, Str, Str)) {
 
 test "whatever moves twice and whenever, a survey that succeeds has every file" with scenarios {
   set_time_limit(120s)
-  with_archive(["a/1", "m/n/2"].map(path => concat([path])), () => {
+  with_archive(["a/1", "m/n/2"], () => {
     expect_no_silent_loss(
       each(
         ("club/m", "club/y", "club/x"),
@@ -406,7 +387,7 @@ test "bad input is refused before anything is printed" with scenarios {
     ("--apply club/a nowhere", `"nowhere": no such file or folder`),
     ("-t cp949 -w bad club", "bad: the words aren't UTF-8"),
   )
-  with_archive([concat(["a"])], () => {
+  with_archive(["a"], () => {
     write_file("bad", concat(["0xB0A1 0xAC00\n", in_cp949("예산")]))
     expect run_command(arguments)
       == CommandResult { exit_code: 2, stderr: "namesurvey: {message}\n" }
@@ -414,54 +395,24 @@ test "bad input is refused before anything is printed" with scenarios {
 }
 
 test "a reader that goes away ends the tool with 141" with scenarios {
-  with_archive([concat(["a.txt"])], () => {
+  with_archive(["a.txt"], () => {
     process = start_command("-t cp949 club")
     process.close_output()
     expect process.wait_for_exit(1m) == 141
   })
 }
 
-// Just the syllables that the plans below need.
-const plan_table = """
-  0xB0F8 0xACF5
-  0xB7CF 0xB85D
-  0xBBE7 0xC0AC
-  0xBBEA 0xC0B0
-  0xBBFD 0xC0DD
-  0xBEC8 0xC548
-  0xBEE0 0xC57D
-  0xBFB9 0xC608
-  0xC0C7 0xC758
-  0xC1A6 0xC81C
-  0xC1BE 0xC885
-  0xC1F8 0xC9C4
-  0xC3A5 0xCC45
-  0xC3A9 0xCC55
-  0xC3D6 0xCD5C
-  0xC3E0 0xCD95
-  0xC7D0 0xD559
-  0xC8B8 0xD68C
-  """
-
-fn with_garbled_club(scene: fn()) {
-  paths = [
-    concat(["2004 ÇÐ»ýÈ¸/¿¹»ê¾È.xls"]),
-    concat(["2004 ÇÐ»ýÈ¸/»çÁø/├α┴ª '04.jpg"]),
-    concat(["2004 ÇÐ»ýÈ¸/회의록.hwp"]),
-    concat(["2004 ÇÐ»ýÈ¸/Ã¥.hwp"]),
-    concat(["2004 ÇÐ»ýÈ¸/index.html"]),
-    concat(["misc/é.txt"]),
-    concat(["misc/È¸ÀÇ·Ï_최종.hwp"]),
-    concat(["old/å.hwp"]),
-    on_mac("old/공약.pdf"),
-  ]
-  with_archive(paths, () => {
-    write_file("table.txt", plan_table)
-    scene()
-  })
-}
-
-fn text_of(lines: [Text]) -> Text { lines.map(line => "{line}\n").join("") }
+const garbled_club: List<[u8]> = [
+  "2004 ÇÐ»ýÈ¸/¿¹»ê¾È.xls",
+  "2004 ÇÐ»ýÈ¸/»çÁø/├α┴ª '04.jpg",
+  "2004 ÇÐ»ýÈ¸/회의록.hwp",
+  "2004 ÇÐ»ýÈ¸/Ã¥.hwp",
+  "2004 ÇÐ»ýÈ¸/index.html",
+  "misc/é.txt",
+  "misc/È¸ÀÇ·Ï_최종.hwp",
+  "old/å.hwp",
+  on_mac("old/공약.pdf"),
+]
 
 const garbled_club_plan: List<Text> = [
   `$'2004 \xc3\x87\xc3\x90\xc2\xbb\xc3\xbd\xc3\x88\xc2\xb8' -> 2004 학생회`,
@@ -478,17 +429,16 @@ const garbled_club_plan: List<Text> = [
 ]
 
 test "a plan has a line for each sure name, and comments for the others" with scenarios {
-  with_garbled_club(() => {
+  with_archive(garbled_club, () => {
     before = paths_on_disk()
-    expect run_command("--table table.txt --plan club")
-      == CommandResult { stdout: text_of(garbled_club_plan) }
+    expect_output("--table cp949 --plan club", garbled_club_plan)
     expect paths_on_disk() == before
   })
 }
 
 test "a name that's taken gets a number, which may make it unfit" with scenarios {
   long = "x".repeat(243)
-  paths: List<Text> = [
+  paths: List<[u8]> = [
     "회의록.hwp",
     "È¸ÀÇ·Ï.hwp",
     "╚╕└╟╖╧.hwp",
@@ -511,10 +461,7 @@ test "a name that's taken gets a number, which may make it unfit" with scenarios
     `$'\xc3\x88\xc2\xb8\xc3\x80\xc3\x87\xc2\xb7\xc3\x8f.hwp' -> 회의록 (3).hwp`,
     `$'\xe2\x95\x9a\xe2\x95\x95\xe2\x94\x94\xe2\x95\x9f\xe2\x95\x96\xe2\x95\xa7.hwp' -> 회의록 (4).hwp`,
   ]
-  with_archive(paths.map(path => concat([path])), () => {
-    write_file("table.txt", plan_table)
-    expect run_command("--table table.txt --plan club") == CommandResult { stdout: text_of(plan) }
-  })
+  with_archive(paths, () => expect_output("--table cp949 --plan club", plan))
 }
 
 test "a plan of part of the archive isn't a success" with scenarios {
@@ -529,7 +476,7 @@ test "a plan of part of the archive isn't a success" with scenarios {
 }
 
 test "two jobs at once are bad input" with scenarios {
-  with_archive([concat(["a"])], () => {
+  with_archive(["a"], () => {
     jobs = each(
       "--plan --json",
       "--plan --apply plan",
@@ -549,7 +496,7 @@ test "two jobs at once are bad input" with scenarios {
 }
 
 test "a second plan or table is refused, and nothing is done" with scenarios {
-  with_archive([concat(["a"]), concat(["d"])], () => {
+  with_archive(["a", "d"], () => {
     write_file("one", "$'a' -> b\n")
     write_file("two", "$'c' -> d\n")
     (arguments, option) = each(
@@ -612,19 +559,14 @@ const renamed_club_catalog: List<Text> = [
 ]
 
 test "a corrected plan is carried out, and can be undone" with scenarios {
-  with_garbled_club(() => {
+  with_archive(garbled_club, () => {
     write_file("plan.txt", text_of(corrected_plan))
-    expect run_command("--apply plan.txt club")
-      == CommandResult { stdout: "8 renamed, 0 already done, 0 failed\n" }
-    expect run_command("--table table.txt club")
-      == CommandResult { stdout: text_of(renamed_club_catalog) }
-    expect run_command("--apply plan.txt club")
-      == CommandResult { stdout: "0 renamed, 8 already done, 0 failed\n" }
+    expect_output("--apply plan.txt club", ["8 renamed, 0 already done, 0 failed"])
+    expect_output("--table cp949 club", renamed_club_catalog)
+    expect_output("--apply plan.txt club", ["0 renamed, 8 already done, 0 failed"])
 
-    expect run_command("--undo plan.txt club")
-      == CommandResult { stdout: "8 renamed, 0 already done, 0 failed\n" }
-    expect run_command("--table table.txt --plan club")
-      == CommandResult { stdout: text_of(garbled_club_plan) }
+    expect_output("--undo plan.txt club", ["8 renamed, 0 already done, 0 failed"])
+    expect_output("--table cp949 --plan club", garbled_club_plan)
   })
 }
 
@@ -670,7 +612,7 @@ test "each line is renamed, already done or failed, and the others go on" with s
 }
 
 test "a bad line stops the whole plan before anything is renamed" with scenarios {
-  with_archive([concat(["a.txt"])], () => {
+  with_archive(["a.txt"], () => {
     write_file("other.txt", "other")
     write_file("plan.txt", "$'a.txt' -> b.txt\n# Not in my archive:\n$'../other.txt' -> c.txt\n")
     result = run_command(each("--apply", "--undo") + " plan.txt club")
@@ -681,7 +623,7 @@ test "a bad line stops the whole plan before anything is renamed" with scenarios
 }
 
 test "a plan that was cut short isn't applied, but can be undone" with scenarios {
-  with_archive([concat(["a.hwp"]), concat(["b.hwp"])], () => {
+  with_archive(["a.hwp", "b.hwp"], () => {
     write_file("cut.txt", "$'a.hwp' -> 예산안.hwp\n$'b.hwp' -> 회의")
     expect run_command("--apply cut.txt club") == CommandResult {
       exit_code: 2,
@@ -698,7 +640,7 @@ test "a plan that was cut short isn't applied, but can be undone" with scenarios
 }
 
 test "wherever a plan is cut, the whole plan undoes what was applied" with scenarios {
-  with_archive([concat(["a.hwp"]), concat(["b"])], () => {
+  with_archive(["a.hwp", "b"], () => {
     ending = each("\n", "\r\n")
     lines: List<Text> = ["\u{feff}# 계획", "$'a.hwp' -> 예산.hwp", " ", "$'b' -> c d"]
     whole = lines.map(line => line + ending).join("")
@@ -818,19 +760,8 @@ test "a folder that's swapped for a link during a run doesn't lead outside" with
   })
 }
 
-fn with_web_club(paths: [Text], scene: fn()) {
-  with_archive(paths.map(path => concat([path])), () => {
-    write_file("table.txt", plan_table)
-    scene()
-  })
-}
-
-fn expect_output(arguments: Str, lines: [Text]) {
-  expect run_command(arguments) == CommandResult { stdout: text_of(lines) }
-}
-
 test "web names are read, planned, renamed and given back" with scenarios {
-  paths: List<Text> = [
+  paths: List<[u8]> = [
     "%C8%B8%C0%C7%B7%CF.hwp",
     "%EC%98%88%EC%82%B0%EC%95%88%202004.xls",
     "%BB%E7%C1%F8/%E1%84%80%E1%85%A9%E1%86%BC%E1%84%8B%E1%85%A3%E1%86%A8.pdf",
@@ -864,14 +795,14 @@ test "web names are read, planned, renamed and given back" with scenarios {
     `clear       utf-8                   예산안 2004.xls`,
     `clear       utf-8                   회의록.hwp`,
   ]
-  with_web_club(paths, () => {
+  with_archive(paths, () => {
     before = paths_on_disk()
-    expect_output("--table table.txt club", surveyed)
-    expect_output("--table table.txt --plan club", plan)
+    expect_output("--table cp949 club", surveyed)
+    expect_output("--table cp949 --plan club", plan)
 
     write_file("plan.txt", text_of(plan))
     expect_output("--apply plan.txt club", ["6 renamed, 0 already done, 0 failed"])
-    expect_output("--table table.txt club", renamed)
+    expect_output("--table cp949 club", renamed)
 
     expect_output("--undo plan.txt club", ["6 renamed, 0 already done, 0 failed"])
     expect paths_on_disk() == before
@@ -879,7 +810,7 @@ test "web names are read, planned, renamed and given back" with scenarios {
 }
 
 test "other names with a % stay as they are, as does a web name with no reading" with scenarios {
-  paths: List<Text> = [
+  paths: List<[u8]> = [
     "100%.txt",
     "my%20%20notes.txt",
     "20%ACE.txt",
@@ -897,11 +828,11 @@ test "other names with a % stay as they are, as does a web name with no reading"
     `clear       ascii                   my%20%20notes.txt`,
     `clear       legacy, web             예산안.xls`,
   ]
-  with_web_club(paths, () => expect_output("--table table.txt club", surveyed))
+  expect_catalog(paths, surveyed)
 }
 
 test "web names give and get support, and may be doubtful or ambiguous" with scenarios {
-  paths: List<Text> = [
+  paths: List<[u8]> = [
     "a/%C8%B8%C0%C7%B7%CF.hwp",
     "a/%BF%B9%BB%EA%BE%C8.xls",
     "a/å.hwp",
@@ -946,49 +877,14 @@ test "web names give and get support, and may be doubtful or ambiguous" with sce
     `# ambiguous $'d/%C3%A9.txt' -> é.txt`,
     `# ambiguous $'d/%C3%A9.txt' -> 챕.txt`,
   ]
-  with_web_club(paths, () => {
-    expect_output("--table table.txt club", surveyed)
-    expect_output("--table table.txt --plan club", plan)
-  })
-}
-
-// Just the characters that the cases below need.
-const mixed_table = """
-  0x9CEC 0xC496
-  0xA285 0xC94C
-  0xB7CF 0xB85D
-  0xBBEA 0xC0B0
-  0xBDEF 0xC3D9
-  0xBEC8 0xC548
-  0xBFB9 0xC608
-  0xBFBD 0xC619
-  0xC0C7 0xC758
-  0xC2A8 0xC9E2
-  0xC2B0 0xC9F8
-  0xC2B1 0xC9F9
-  0xC2B4 0xCA08
-  0xC2BB 0xCA29
-  0xC2BC 0xCA4C
-  0xC3A2 0xCC3D
-  0xC3A5 0xCC45
-  0xC3A7 0xCC4C
-  0xC4A2 0xCE59
-  0xC8A3 0xD638
-  0xC8AB 0xD64D
-  0xC8B8 0xD68C
-  0xECB5 0xF9E4
-  0xEFBF 0x5360
-  """
-
-fn with_mixed_club(paths: [Text], scene: fn()) {
-  with_archive(paths.map(path => concat([path])), () => {
-    write_file("table.txt", mixed_table)
-    scene()
+  with_archive(paths, () => {
+    expect_output("--table cp949 club", surveyed)
+    expect_output("--table cp949 --plan club", plan)
   })
 }
 
 test "UTF-8 that's clear as the old encoding is only a comment in the plan" with scenarios {
-  paths: List<Text> = [
+  paths: List<[u8]> = [
     "°¨».hwp",
     "Â´Ã§Â¼Â±.hwp",
     "\u{fffd}".repeat(4) + ".hwp",
@@ -1009,14 +905,14 @@ test "UTF-8 that's clear as the old encoding is only a comment in the plan" with
     `# check $'\xc3\x82\xc2\xb4\xc3\x83\xc2\xa7\xc3\x82\xc2\xbc\xc3\x82\xc2\xb1.hwp' -> 쨈챌쩌짹.hwp`,
     "# check $'%C8%B8%C0%C7%B7%CF_%EC%B5%9C%EC%A2%85.hwp' -> 회의록_\u{f9e4}쒖쥌.hwp",
   ]
-  with_mixed_club(paths, () => {
-    expect_output("--table table.txt club", surveyed)
-    expect_output("--table table.txt --plan club", plan)
+  with_archive(paths, () => {
+    expect_output("--table cp949 club", surveyed)
+    expect_output("--table cp949 --plan club", plan)
   })
 }
 
 test "a true name may be held back too, but not its contents or its twin" with scenarios {
-  paths: List<Text> = [
+  paths: List<[u8]> = [
     "È¸Ä¢.hwp",
     "È¸Ä¢ È¸Ä¢.hwp",
     "È¸Ä¢È¸ÀÇ·Ï.hwp",
@@ -1033,7 +929,7 @@ test "a true name may be held back too, but not its contents or its twin" with s
     `$'\xc3\x88\xc2\xb8\xc3\x84\xc2\xa2.hwp' -> 회칙.hwp`,
     `$'\xc3\x88\xc2\xb8\xc3\x84\xc2\xa2\xc3\x88\xc2\xb8\xc3\x80\xc3\x87\xc2\xb7\xc3\x8f.hwp' -> 회칙회의록.hwp`,
   ]
-  with_mixed_club(paths, () => expect_output("--table table.txt --plan club", plan))
+  with_archive(paths, () => expect_output("--table cp949 --plan club", plan))
 }
 
 test "a sibling that was mistaken for Latin-1 leaves an intact name ambiguous" with scenarios {
@@ -1044,7 +940,5 @@ test "a sibling that was mistaken for Latin-1 leaves an intact name ambiguous" w
     `  bytes                             $'pdf\xec\xb1\x85.zip'`,
     `clear       utf-8 as latin-1        회의록.hwp`,
   ]
-  with_mixed_club(["pdf책.zip", Text.from_latin1("회의록.hwp")], () => {
-    expect_output("--table table.txt club", surveyed)
-  })
+  expect_catalog(["pdf책.zip", Text.from_latin1("회의록.hwp")], surveyed)
 }

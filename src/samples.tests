@@ -6,6 +6,16 @@ const syllable_rows: [u8] = embed "syllables.txt"
 
 pub fn syllables() -> List<Char> { syllable_rows.utf8_lossy().replace("\n", "").char_list() }
 
+// A rare syllable whose code ends in an ASCII byte, and then what the old encoding makes of two
+// pieces of UTF-8: U+FFFD twice reads as 占쏙옙, and 최종 as 理쒖쥌.
+const other_lines = """
+  0x8C63 0xB620 # 똠
+  0xEFBF 0x5360 # 占
+  0xECB5 0xF9E4 # 理
+  0x9CEC 0xC496 # 쒖
+  0xA285 0xC94C # 쥌
+  """
+
 fn write_table() -> Text {
   var file = ""
   for row, line in syllable_rows.utf8_lossy().lines() {
@@ -18,7 +28,7 @@ fn write_table() -> Text {
     file.add("0x{(0xa4a1 + i).hex(4)} 0x{(Int('ㄱ') + i).hex(4)}\n")
   }
 
-  file + "0x8C63 0xB620 # 똠\n"
+  file + other_lines
 }
 
 pub const table_file: Text = write_table()
