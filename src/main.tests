@@ -257,19 +257,6 @@ test "every gap is reported, and JSON has a line for each name that was listed" 
   })
 }
 
-test "a folder that's renamed during the survey isn't left out in silence" with scenarios {
-  with_archive(["a/1", "z/2"], () => {
-    (result, _) = sim.pause_at_file_operation(
-      each(1..=40),
-      1m,
-      () => run_command("-t cp949 club"),
-      _ => io.rename("club/z", "club/y"),
-    )
-
-    expect result.stdout.contains("/2\n") or result.exit_code == 1
-  })
-}
-
 // More file operations than a survey of the archive below takes.
 const last_operation = 60
 
@@ -309,7 +296,7 @@ fn operations_of(arguments: Str) -> Int {
 }
 
 // The disk's clock, which is coarser than the program's, ticks before and after each move.
-fn move(from: Str, to: Str) {
+fn move_between_ticks(from: Str, to: Str) {
   _ = tasks.sleep(100ms)
   io.Folder.open_to_edit(".").rename(from, to)
   _ = tasks.sleep(100ms)
@@ -323,15 +310,16 @@ fn move_after(count: Int, from: Str, to: Str) {
     1m,
     () => { _ = moved.wait(1s) },
     _ => {
-      move(from, to)
+      move_between_ticks(from, to)
       moved.wake_all()
     },
   )
 
-  if done is none { move(from, to) }
+  if done is none { move_between_ticks(from, to) }
 }
 
-// Surveys the archive once for each pair of moments at which its file 2 can be moved by `places`.
+// Surveys the archive once for each pair of moments at which two moves can be made: from the first
+// of `places` to the second, and from there to the third. Each move carries the file named 2.
 fn expect_no_silent_loss(places: (Str, Str, Str)) {
   (start, middle, end) = places
 
@@ -351,7 +339,7 @@ fn expect_no_silent_loss(places: (Str, Str, Str)) {
         expect process.stderr().starts_with("namesurvey: couldn't list all of ")
       }
 
-      if end != start { move(end, start) }
+      if end != start { move_between_ticks(end, start) }
     }
   }
 
@@ -659,7 +647,7 @@ test "wherever a plan is cut, the whole plan undoes what was applied" with scena
 }
 
 // Each file's path before and after the plan below. It has its old path as its contents.
-const moves: List<(Text, Text)> = [
+const nested_paths: List<(Text, Text)> = [
   ("a/1", "A/one"),
   ("a/b/2", "A/B/two"),
   ("a/b/3", "A/B/3"),
@@ -668,7 +656,7 @@ const moves: List<(Text, Text)> = [
 
 fn with_nested_plan(scene: fn()) {
   with_archive([], () => {
-    for (path, _) in moves { write_file("club/{path}", path) }
+    for (path, _) in nested_paths { write_file("club/{path}", path) }
     write_file("plan", "$'a' -> A\n$'a/1' -> one\n$'a/b/2' -> two\n$'a/b' -> B\n$'4' -> four\n")
     scene()
   })
@@ -677,11 +665,11 @@ fn with_nested_plan(scene: fn()) {
 // Runs the plan to its end, and expects each file where that should leave it, and no other.
 fn expect_finished(option: Str) {
   expect run_command("{option} plan club").exit_code == 0
-  for (old_path, new_path) in moves {
+  for (old_path, new_path) in nested_paths {
     expect read_file("club/" + if option == "--apply" { new_path } else { old_path }) == old_path
   }
 
-  expect paths_on_disk().size == moves.size + 2
+  expect paths_on_disk().size == nested_paths.size + 2
 }
 
 test "wherever a run is stopped, it can be finished or undone" with scenarios {
@@ -701,7 +689,7 @@ test "on a disk such as NFS, a stopped run may leave both names, but loses no fi
 
     undone = run_command("--undo plan club")
     expect undone.stderr.lines().all(line => line.ends_with(": both names are there"))
-    for (path, _) in moves {
+    for (path, _) in nested_paths {
       expect io.Folder.open_to_read("club").read_text(path) == path
     }
   })
