@@ -271,3 +271,41 @@ test "web names give and get support, and may be doubtful or ambiguous" with sce
     expect_output("--table cp949 --plan club", plan)
   })
 }
+
+test "below an ambiguous folder, keyboard letters are joined, but ㅋㅋㅠㅠ isn't" with scenarios {
+  expect_catalog(
+    ["a/é/ㅎㅚㅇㅢㄹㅗㄱ.hwp", "a/é/ㅋㅋㅠㅠ.jpg"],
+    [
+      `clear       ascii                   a/`,
+      `ambiguous   ?                       a/{é|챕}/`,
+      `  tied      utf-8                   é`,
+      `  tied      legacy                  챕`,
+      `  bytes                             $'a/\xc3\xa9'`,
+      `clear       utf-8                   a/{é|챕}/ㅋㅋㅠㅠ.jpg`,
+      `clear       utf-8, split            a/{é|챕}/회의록.hwp`,
+    ],
+  )
+}
+
+test "JSON marks twins, and gives each reading's support" with scenarios {
+  objects: List<Text> = [
+    `{"path":"a","raw_path":"a","kind":"folder",`
+      + `"confidence":"clear","has_twin":false,"readings":[`
+      + `{"text":"a","is_best":true,"score":0,"support":0,"encoding":"utf-8"}]}`,
+    `{"path":"a/책","raw_path":"a/%C3%A5","kind":"file",`
+      + `"confidence":"likely","has_twin":false,"readings":[`
+      + `{"text":"å","is_best":false,"score":-10,"support":0,"encoding":"utf-8"},`
+      + `{"text":"책","is_best":true,"score":-6,"support":2,"encoding":"legacy"}]}`,
+    `{"path":"a/회의","raw_path":"a/%25C8%25B8%25C0%25C7","kind":"file",`
+      + `"confidence":"clear","has_twin":true,"readings":[`
+      + `{"text":"회의","is_best":true,"score":-6,"support":5,"encoding":"legacy","web":true}]}`,
+    `{"path":"a/회의","raw_path":"a/%C3%88%C2%B8%C3%80%C3%87","kind":"file",`
+      + `"confidence":"clear","has_twin":true,"readings":[`
+      + `{"text":"È¸ÀÇ","is_best":false,"score":-50,"support":0,"encoding":"utf-8"},`
+      + `{"text":"회의","is_best":true,"score":-12,"support":5,"encoding":"legacy",`
+      + `"mistaken_for":"latin-1"}]}`,
+  ]
+  with_archive(["a/%C8%B8%C0%C7", "a/È¸ÀÇ", "a/å"], () => {
+    expect_output("--table cp949 --json club", objects)
+  })
+}

@@ -9,6 +9,7 @@ test "bad input is refused before anything is printed" with scenarios {
     ("-t nothing club", `"nothing": no such file or folder`),
     ("-t club/a club", "club/a: the table has no two-byte codes"),
     ("-t bad club", "bad: line 2: expected a code and a character, such as 0xB0A1 0xAC00"),
+    ("-t twice club", "twice: line 2: an earlier line gives this code another character"),
     ("club", "--table is needed (see --help)"),
     ("--plan club", "--table is needed (see --help)"),
     ("--apply nothing club", `"nothing": no such file or folder`),
@@ -16,6 +17,7 @@ test "bad input is refused before anything is printed" with scenarios {
     ("-t cp949 -w bad club", "bad: the words aren't UTF-8"),
   )
   with_archive(["a"], () => {
+    write_file("twice", "0xC8B8 0xD68C\n0xC8B8 0xC758\n")
     write_file("bad", concat(["0xB0A1 0xAC00\n", in_cp949("예산")]))
     expect run_command(arguments)
       == CommandResult { exit_code: 2, stderr: "namesurvey: {message}\n" }

@@ -64,6 +64,16 @@ test "a name that's taken gets a number, which may make it unfit" with scenarios
   with_archive(paths, () => expect_output("--table cp949 --plan club", plan))
 }
 
+test "a web name's slash makes it unfit, and its control characters are escaped" with scenarios {
+  plan: List<Text> = [
+    `# unfit $'..%2F%C8%B8%C0%C7' -> ..\u{2f}회의`,
+    `$'%BF%B9%BB%EA%0A%1B.xls' -> 예산\u{0a}\u{1b}.xls`,
+  ]
+  with_archive(["..%2F%C8%B8%C0%C7", "%BF%B9%BB%EA%0A%1B.xls"], () => {
+    expect_output("--table cp949 --plan club", plan)
+  })
+}
+
 test "UTF-8 that's clear as the old encoding is only a comment in the plan" with scenarios {
   paths: List<[u8]> = [
     "°¨».hwp",

@@ -97,6 +97,41 @@ test "web names are read, planned, renamed and given back" with scenarios {
   })
 }
 
+test "a plan from Windows gives back old names, even one that can't be read" with scenarios {
+  paths: List<[u8]> = ["학생회/회의록.hwp", "학생회/예산안.xls", "학생회/책.hwp", "학생회/명단"]
+  saved: List<Text> = [
+    "\u{feff}# Saved on Windows",
+    `$'\xc7\xd0\xbb\xfd\xc8\xb8' -> 학생회`,
+    `$'\xc7\xd0\xbb\xfd\xc8\xb8/\xc8\xb8\xc0\xc7\xb7\xcf.hwp' -> 회의록.hwp`,
+    `$'\xc7\xd0\xbb\xfd\xc8\xb8/\xbf\xb9\xbb\xea\xbe\xc8.xls' -> 예산안.xls`,
+    `$'\xc7\xd0\xbb\xfd\xc8\xb8/\xc3\xa5.hwp' -> 책.hwp`,
+    `$'\xc7\xd0\xbb\xfd\xc8\xb8/\xb8\xed\xb4' -> 명단`,
+  ]
+  surveyed: List<Text> = [
+    `clear       legacy                  학생회/`,
+    `unreadable  ?                       학생회/\xb8\xed\xb4`,
+    `  bytes                             $'\xc7\xd0\xbb\xfd\xc8\xb8/\xb8\xed\xb4'`,
+    `clear       legacy                  학생회/예산안.xls`,
+    `likely      legacy                  학생회/책.hwp`,
+    `  or        utf-8                   å.hwp`,
+    `  bytes                             $'\xc7\xd0\xbb\xfd\xc8\xb8/\xc3\xa5.hwp'`,
+    `clear       legacy                  학생회/회의록.hwp`,
+  ]
+  plan: List<Text> = [
+    `$'\xc7\xd0\xbb\xfd\xc8\xb8' -> 학생회`,
+    `# unreadable $'\xc7\xd0\xbb\xfd\xc8\xb8/\xb8\xed\xb4'`,
+    `$'\xc7\xd0\xbb\xfd\xc8\xb8/\xbf\xb9\xbb\xea\xbe\xc8.xls' -> 예산안.xls`,
+    `$'\xc7\xd0\xbb\xfd\xc8\xb8/\xc3\xa5.hwp' -> 책.hwp`,
+    `$'\xc7\xd0\xbb\xfd\xc8\xb8/\xc8\xb8\xc0\xc7\xb7\xcf.hwp' -> 회의록.hwp`,
+  ]
+  with_archive(paths, () => {
+    write_file("plan.txt", saved.join("\r\n") + "\r\n")
+    expect_output("--undo plan.txt club", ["5 renamed, 0 already done, 0 failed"])
+    expect_output("--table cp949 club", surveyed)
+    expect_output("--table cp949 --plan club", plan)
+  })
+}
+
 test "each line is renamed, already done or failed, and the others go on" with scenarios {
   paths = ["A/one.txt", "A/2.txt", "b/3.txt", "c/x.txt", "4.txt", "kept.txt", "same.txt", "6.txt"]
   plan: List<Text> = [
@@ -146,6 +181,18 @@ test "a bad line stops the whole plan before anything is renamed" with scenarios
     expect result.exit_code == 2 and result.stdout == ""
     expect result.stderr.starts_with("namesurvey: plan.txt: line 3: a part of OLD is ")
     expect paths_on_disk() == ["a.txt"] and read_file("other.txt") == "other"
+  })
+}
+
+test "a plan is refused if one line needs the name that another gives up" with scenarios {
+  with_archive(["a", "b"], () => {
+    write_file("plan.txt", "$'a' -> b\n\n$'b' -> c\n")
+    expect run_command("--apply plan.txt club") == CommandResult {
+      exit_code: 2,
+      stderr: "namesurvey: plan.txt: line 3: line 1 uses one of these names in the same folder\n",
+    }
+
+    expect paths_on_disk() == ["a", "b"]
   })
 }
 
