@@ -5,6 +5,7 @@ import ./catalog { Row }
 import ./escaping { escape_bytes, escape_text, is_one_line }
 import ./mapping { Mapping }
 import ./plans { is_fit }
+import ./readings { Reading }
 import ./survey { Entry }
 
 part proofs/drafting
@@ -17,6 +18,15 @@ pub type Kind = rename | check | unfit | doubtful | ambiguous | unreadable
 
 // `entry` is a position in the survey.
 pub data Line { kind: Kind, entry: Int, new_name: Text? }
+
+// What a plan does with one name. Only one that's renamed is given a name or a number.
+type Fate =
+  | kept
+  | renamed(wanted: Str)
+  | held_back(reading: Str)
+  | doubtful(readings: List<Str>)
+  | ambiguous(readings: List<Str>)
+  | unreadable
 
 spec fn are_siblings(entries: [Entry], first: Int, second: Int) -> Bool {
   first != second and entries[first].item.folder == entries[second].item.folder
@@ -35,7 +45,10 @@ pub fn draft(rows: [Row], entries: [Entry], legacy: Mapping) -> List<Line> {
 
   // Nor is a name that's held back.
   claim every line in result {
-    if line.kind is :rename { not is_held_back(entries[line.entry], legacy) }
+    entry = entries[line.entry]
+    if line.kind is :rename and entry.verdict is :clear(picked) | :likely(picked) {
+      not is_held_back(entry.study.readings[picked], legacy)
+    }
   }
 
   // No file is given a name that a sibling has, or that a sibling is given.
@@ -55,12 +68,54 @@ pub fn draft(rows: [Row], entries: [Entry], legacy: Mapping) -> List<Line> {
     }
   }
 
-  new_names = give_names(rows, entries, legacy)
-  rows.flat_map(row => lines_for(row.entry, entries[row.entry], new_names[row.entry], legacy))
+  fates = entries.map(entry => fate_of(entry, legacy))
+  new_names = give_names(rows, entries, fates)
+  rows.flat_map(row => lines_for(row.entry, fates[row.entry], new_names[row.entry]))
+}
+
+fn fate_of(entry: Entry, legacy: Mapping) -> Fate {
+  offered = entry.study.readings
+  match entry.verdict {
+    :clear(picked) | :likely(picked) => {
+      text = offered[picked].text
+      if is_held_back(offered[picked], legacy) { return :held_back(text) }
+      if text.bytes == entry.item.name { :kept } else { :renamed(text) }
+    }
+    :doubtful(picked) => {
+      texts = offered.map(reading => reading.text[..])
+      :doubtful([texts[picked]] + texts[..picked] + texts[picked + 1..])
+    }
+    :ambiguous(_) => :ambiguous(offered.map(reading => reading.text[..]))
+    :unreadable => :unreadable
+  }
+}
+
+// Whether a reading is in the old encoding, but a piece of it may well be UTF-8.
+fn is_held_back(reading: Reading, legacy: Mapping) -> Bool {
+  if reading.encoding is not :legacy { return false }
+
+  bytes = reading.encoded(legacy) else panic("every reading can be reversed")
+  bytes
+    .split_where(byte => byte < 0x80)
+    .any(piece => piece.size >= min_suspect_bytes and piece.utf8() is not none)
+}
+
+fn lines_for(entry: Int, fate: Fate, new_name: Text?) -> List<Line> {
+  match fate {
+    :kept => []
+    :renamed(_) => {
+      name = new_name else panic("each name that's renamed is given a new one")
+      [Line { kind: if is_fit(name) { :rename } else { :unfit }, entry, new_name: name }]
+    }
+    :held_back(text) => [Line { kind: :check, entry, new_name: text }]
+    :doubtful(texts) => texts.map(text => Line { kind: :doubtful, entry, new_name: text })
+    :ambiguous(texts) => texts.map(text => Line { kind: :ambiguous, entry, new_name: text })
+    :unreadable => [Line { kind: :unreadable, entry, new_name: none }]
+  }
 }
 
 // Returns each entry's new name, if it needs one. That may be unfit, and is then given to nobody.
-fn give_names(rows: [Row], entries: [Entry], legacy: Mapping) -> List<Text?> {
+fn give_names(rows: [Row], entries: [Entry], fates: [Fate]) -> List<Text?> {
   claim result.size == entries.size and is_clash_free(entries, result)
 
   var holders = Holders {}
@@ -76,10 +131,8 @@ fn give_names(rows: [Row], entries: [Entry], legacy: Mapping) -> List<Text?> {
     invariant knows_new_names(holders, entries, new_names)
     invariant is_clash_free(entries, new_names)
 
-    if is_held_back(entries[row.entry], legacy) { continue }
-
+    :renamed(name) = fates[row.entry] else continue
     folder = entries[row.entry].item.folder
-    name = wanted_name(entries[row.entry]) else continue
     if holders.is_free_for(folder, name, row.entry) {
       if is_fit(name) { holders.add(folder, name, row.entry) }
       new_names[row.entry] = name
@@ -107,25 +160,6 @@ fn give_names(rows: [Row], entries: [Entry], legacy: Mapping) -> List<Text?> {
   new_names
 }
 
-// Returns the reading that a file should be renamed to, if that's sure and would change its name.
-fn wanted_name(entry: Entry) -> Text? {
-  :clear(picked) | :likely(picked) = entry.verdict else return none
-  text = entry.study.readings[picked].text
-  if text.bytes == entry.item.name { none } else { text }
-}
-
-// Whether a clear or likely name is read in the old encoding, but a piece of it may well be UTF-8.
-fn is_held_back(entry: Entry, legacy: Mapping) -> Bool {
-  :clear(picked) | :likely(picked) = entry.verdict else return false
-  reading = entry.study.readings[picked]
-  if reading.encoding is not :legacy { return false }
-
-  bytes = reading.encoded(legacy) else panic("every reading can be reversed")
-  bytes
-    .split_where(byte => byte < 0x80)
-    .any(piece => piece.size >= min_suspect_bytes and piece.utf8() is not none)
-}
-
 fn numbered(name: Str, number: Int, item: Item) -> Text {
   if item.kind is not :folder and name.cut_last('.') is (stem, some(extension)) and stem != "" {
     "{stem} ({number}).{extension}"
@@ -151,25 +185,6 @@ fn Holders.is_free_for(self, folder: [u8], name: Str, entry: Int) -> Bool {
 fn Holders.add(edit self, folder: [u8], name: Str, entry: Int) {
   edit holder = @by_slot.get_or_insert(slot_of(folder, name), :only(entry))
   if holder != :only(entry) { holder = :several }
-}
-
-fn lines_for(at: Int, entry: Entry, new_name: Text?, legacy: Mapping) -> List<Line> {
-  texts = entry.study.readings.map(reading => reading.text)
-  match entry.verdict {
-    :clear(picked) | :likely(picked) if is_held_back(entry, legacy) => [
-      Line { kind: :check, entry: at, new_name: texts[picked] },
-    ]
-    :clear(_) | :likely(_) => {
-      name = new_name else return []
-      [Line { kind: if is_fit(name) { :rename } else { :unfit }, entry: at, new_name: name }]
-    }
-    :doubtful(picked) => {
-      shown = [texts[picked]] + texts[..picked] + texts[picked + 1..]
-      shown.map(text => Line { kind: :doubtful, entry: at, new_name: text })
-    }
-    :ambiguous(_) => texts.map(text => Line { kind: :ambiguous, entry: at, new_name: text })
-    :unreadable => [Line { kind: :unreadable, entry: at, new_name: none }]
-  }
 }
 
 pub fn format_line(line: Line, entries: [Entry]) -> Text {
