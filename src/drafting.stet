@@ -114,9 +114,18 @@ fn lines_for(entry: Int, fate: Fate, new_name: Text?) -> List<Line> {
   }
 }
 
-// Returns each entry's new name, if it needs one. That may be unfit, and is then given to nobody.
+// Returns the new name of each entry that's renamed, which may be unfit.
 fn give_names(rows: [Row], entries: [Entry], fates: [Fate]) -> List<Text?> {
   claim result.size == entries.size and is_clash_free(entries, result)
+
+  var naming = Naming { holders: present_holders(entries), given: List.filled(entries.size, none) }
+  waiting = naming.give_free_names(rows, entries, fates)
+  naming.give_numbered_names(waiting, entries)
+  take naming.given
+}
+
+fn present_holders(entries: [Entry]) -> Holders {
+  claim knows_old_names(result, entries, entries.size)
 
   var holders = Holders {}
   for at, entry in entries {
@@ -125,39 +134,65 @@ fn give_names(rows: [Row], entries: [Entry], fates: [Fate]) -> List<Text?> {
     if entry.item.name.utf8() is some(name) { holders.add(entry.item.folder, name, at) }
   }
 
-  var new_names = List.filled<Text?>(entries.size, none), waiting = List<(Int, Text)>()
-  for row in rows {
-    invariant new_names.size == entries.size and knows_old_names(holders, entries, entries.size)
-    invariant knows_new_names(holders, entries, new_names)
-    invariant is_clash_free(entries, new_names)
+  holders
+}
 
-    :renamed(name) = fates[row.entry] else continue
+// `given` has each entry's new name, once it has one.
+data Naming { holders: Holders, given: List<Text?> }
+
+// An entry whose wanted name is taken.
+data Waiting { entry: Int, wanted: Text }
+
+// Gives each entry the name that it wants, if that's free, and returns those that have to wait.
+fn Naming.give_free_names(
+  edit self,
+  rows: [Row],
+  entries: [Entry],
+  fates: [Fate],
+) -> List<Waiting> {
+  proved require is_sound(self, entries)
+  claim is_sound(self, entries)
+
+  var waiting = List<Waiting>()
+  for row in rows {
+    invariant is_sound(self, entries)
+
+    :renamed(wanted) = fates[row.entry] else continue
     folder = entries[row.entry].item.folder
-    if holders.is_free_for(folder, name, row.entry) {
-      if is_fit(name) { holders.add(folder, name, row.entry) }
-      new_names[row.entry] = name
+    if @holders.is_free_for(folder, wanted, row.entry) {
+      @give(folder, wanted, row.entry)
     } else {
-      waiting.push((row.entry, name))
+      waiting.push(Waiting { entry: row.entry, wanted })
     }
   }
 
+  waiting
+}
+
+// Gives each waiting entry its wanted name with the first number that makes it free.
+fn Naming.give_numbered_names(edit self, waiting: [Waiting], entries: [Entry]) {
+  proved require is_sound(self, entries)
+  claim is_sound(self, entries)
+
   // Each search goes on from the last one for the same name, so that many twins aren't slow.
   var reached = Map<(Slot, Bool), Int>()
-  for (at, wanted) in waiting {
-    invariant new_names.size == entries.size and knows_old_names(holders, entries, entries.size)
-    invariant knows_new_names(holders, entries, new_names)
-    invariant is_clash_free(entries, new_names)
+  for Waiting { entry, wanted } in waiting {
+    invariant is_sound(self, entries)
 
-    item = entries[at].item
+    item = entries[entry].item
     edit number = reached.get_or_insert((slot_of(item.folder, wanted), item.kind is :folder), 2)
-    while not holders.is_free_for(item.folder, numbered(wanted, number, item), at) { number += 1 }
+    while not @holders.is_free_for(item.folder, numbered(wanted, number, item), entry) {
+      number += 1
+    }
 
-    name = numbered(wanted, number, item)
-    if is_fit(name) { holders.add(item.folder, name, at) }
-    new_names[at] = name
+    @give(item.folder, numbered(wanted, number, item), entry)
   }
+}
 
-  new_names
+// An unfit name only goes in a comment, so it's kept from no sibling.
+fn Naming.give(edit self, folder: [u8], take name: Text, entry: Int) {
+  if is_fit(name) { @holders.add(folder, name, entry) }
+  @given[entry] = name
 }
 
 fn numbered(name: Str, number: Int, item: Item) -> Text {

@@ -31,3 +31,9 @@ spec fn is_clash_free(entries: [Entry], new_names: [Text?]) -> Bool {
     }
   }
 }
+
+spec fn is_sound(naming: Naming, entries: [Entry]) -> Bool {
+  knows_old_names(naming.holders, entries, entries.size)
+    and knows_new_names(naming.holders, entries, naming.given)
+    and is_clash_free(entries, naming.given)
+}
