@@ -1,9 +1,6 @@
 import unicode
 import ./archive { Item, item_at }
-import ./samples { cp949, in_cp949 }
-import ./vocabulary
-
-const words = vocabulary.built_in()
+import ./samples { cp949, in_cp949, utf8, words }
 
 fn catalog_of(items: [Item]) -> Text {
   entries = survey.survey(items, cp949, words)
@@ -11,7 +8,7 @@ fn catalog_of(items: [Item]) -> Text {
 }
 
 test "files that read the same stay apart, each with its own bytes" {
-  names = [concat(["회의"]), in_cp949("회의"), concat([unicode.nfd("회의")]), concat(["예산"])]
+  names = [utf8("회의"), in_cp949("회의"), utf8(unicode.nfd("회의")), utf8("예산")]
   expect catalog_of(names.map(name => item_at(name))).lines() == [
     `clear       utf-8                   예산`,
     `clear       legacy                  회의`,
@@ -92,7 +89,7 @@ test "whatever the names, each has one unindented line, which is safe to print" 
   raw_names: List<List<u8>>,
   text_names: List<Text>,
 ) {
-  names = raw_names + text_names.map(name => concat([name]))
+  names = raw_names + text_names.map(name => utf8(name))
   lines = catalog_of(names.map(name => Item { folder: [], name })).split('\n').list()
   expect lines.count(line => not line.is_empty() and not line.starts_with(" ")) == names.size
   expect not lines.any(line => line.char_list().any(char => char.is_unsafe_to_print()))

@@ -3,10 +3,7 @@ import unicode
 import ./archive { Item, item_at }
 import ./code_pages
 import ./readings { Reading }
-import ./samples { cp949, in_cp949 }
-import ./vocabulary
-
-const words = vocabulary.built_in()
+import ./samples { cp949, in_cp949, utf8, words }
 
 fn plan_of(items: [Item]) -> List<Text> {
   entries = survey.survey(items, cp949, words)
@@ -122,17 +119,17 @@ data Drawn { wording: Wording, spelling: Spelling, is_folder: Bool, is_below: Bo
 fn Drawn.item(self) -> Item {
   text = @wording.text
   name = match @spelling {
-    :utf8 => concat([text])
+    :utf8 => utf8(text)
     :legacy => in_cp949(text)
-    :split => concat([unicode.nfd(text)])
-    :garbled => concat([code_pages.latin_1.decode(in_cp949(text)) else panic("any byte will do")])
-    :garbled_utf8 => concat([code_pages.latin_1.decode(text) else panic("any byte will do")])
-    :web => concat([in_cp949(text).percent_encode()])
-    :web_utf8 => concat([text.percent_encode()])
+    :split => utf8(unicode.nfd(text))
+    :garbled => utf8(code_pages.latin_1.decode(in_cp949(text)) else panic("any byte will do"))
+    :garbled_utf8 => utf8(code_pages.latin_1.decode(text) else panic("any byte will do"))
+    :web => utf8(in_cp949(text).percent_encode())
+    :web_utf8 => utf8(text.percent_encode())
   }
 
   Item {
-    folder: concat([if @is_below { "a" } else { "" }]),
+    folder: utf8(if @is_below { "a" } else { "" }),
     name,
     kind: if @is_folder { :folder } else { :file },
   }
@@ -200,14 +197,14 @@ test "a drafted plan is read back, and so is any reading that's chosen from it" 
   expect plan.renames.map(rename => (rename.item, rename.new_name))
     == lines
       .filter(line => line.kind is :rename)
-      .map(line => (items[line.entry], concat([line.new_name else ""])))
+      .map(line => (items[line.entry], utf8(line.new_name else "")))
 
   for line in lines {
     if line.kind is :check | :doubtful | :ambiguous
         and line.new_name is some(name)
         and is_fit(name) {
       chosen = format_line(line, entries).trim_prefix("# {line.kind.name} ")
-      expect plans.parse(chosen, :apply).renames.map(rename => rename.new_name) == [concat([name])]
+      expect plans.parse(chosen, :apply).renames.map(rename => rename.new_name) == [utf8(name)]
     }
   }
 }
@@ -222,9 +219,9 @@ fn Piece.bytes(self) -> List<u8> {
     :invalid => in_cp949("예산")
     :ends_in_ascii => in_cp949("똠")
     :letters => in_cp949("ㅎㅚ")
-    :space => concat([" "])
-    :lost => concat(["\u{fffd}\u{fffd}"])
-    :typed_on => concat(["최종"])
+    :space => utf8(" ")
+    :lost => utf8("\u{fffd}\u{fffd}")
+    :typed_on => utf8("최종")
   }
 }
 
@@ -279,12 +276,12 @@ fn Route.name_for(self, pieces: [Piece], is_from_web: Bool) -> List<u8> {
   bytes = pieces.flat_map(piece => piece.bytes())
   name = match self {
     :direct => bytes
-    :latin_1 => concat([Text.from_latin1(bytes)])
-    :cp437 => concat([code_pages.cp437.decode(bytes) else panic("any byte will do")])
-    :mac => concat([unicode.nfd(Text.from_latin1(bytes))])
+    :latin_1 => utf8(Text.from_latin1(bytes))
+    :cp437 => utf8(code_pages.cp437.decode(bytes) else panic("any byte will do"))
+    :mac => utf8(unicode.nfd(Text.from_latin1(bytes)))
   }
 
-  if is_from_web { concat([name.percent_encode()]) } else { name }
+  if is_from_web { utf8(name.percent_encode()) } else { name }
 }
 
 test "just the names with a long piece of UTF-8 are held back, by whatever route" (

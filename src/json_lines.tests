@@ -1,8 +1,5 @@
 import ./archive { Item }
-import ./samples { cp949 }
-import ./vocabulary
-
-const words = vocabulary.built_in()
+import ./samples { cp949, words }
 
 fn line_for(name: [u8]) -> Text {
   entries = survey.survey([Item { folder: [], name }], cp949, words)

@@ -1,4 +1,5 @@
 import ./escaping { escape_bytes, escape_text }
+import ./samples { utf8 }
 
 test is_fit {
   "a"             => true
@@ -21,7 +22,7 @@ fn renames_in(file: [u8]) -> List<(Int, List<u8>, List<u8>)> {
 test "comments and blank lines are skipped, but counted" {
   ending = each("\n", "\r\n")
   file = concat(["\u{feff}# ", [0xff], ending, ending, " \t", ending, "$'a/b' -> c", ending])
-  expect renames_in(file) == [(4, concat(["a/b"]), concat(["c"]))]
+  expect renames_in(file) == [(4, utf8("a/b"), utf8("c"))]
   expect renames_in("").is_empty()
 }
 
@@ -35,13 +36,13 @@ test "a last line needs its line feed to be applied, unless it's blank or a comm
 
 test "all that follows the first arrow is the new name" {
   name = each("six -> 6.txt", "$'a' -> b", " a ", "# a", "...")
-  expect renames_in("$'1 -> 2' -> {name}\n") == [(1, concat(["1 -> 2"]), concat([name]))]
+  expect renames_in("$'1 -> 2' -> {name}\n") == [(1, utf8("1 -> 2"), utf8(name))]
 }
 
 test "any fit names can be written in a plan, and are read back" (bytes: List<u8>, text: Text) {
   file = "$'a/{escape_bytes(bytes)}' -> {escape_text(text)}\n"
   if bytes.split('/').all(name => is_fit(name)) and is_fit(text) {
-    expect renames_in(file) == [(1, concat(["a/", bytes]), concat([text]))]
+    expect renames_in(file) == [(1, concat(["a/", bytes]), utf8(text))]
   } else {
     expect parse(file, :apply) fails BadPlan { line_number: 1, problem: :unfit_old | :unfit_new }
   }

@@ -1,5 +1,8 @@
-// What the tests share: a part of the real CP949 table.
+// What the tests share: the built-in words, and a part of the real CP949 table.
 import ./mapping { Mapping }
+import ./vocabulary
+
+pub const words = vocabulary.built_in()
 
 // The 2,350 syllables of KS X 1001, a row to a line. Their codes begin at 0xB0A1.
 const syllable_rows: [u8] = embed "syllables.txt"
@@ -35,3 +38,5 @@ pub const table_file: Text = write_table()
 pub const cp949: Mapping = mapping.parse(table_file) catch _ { panic("the sample table is valid") }
 
 pub fn in_cp949(text: Str) -> List<u8> { cp949.encode(text) else panic("the sample table has it") }
+
+pub fn utf8(text: Str) -> List<u8> { copy text.bytes }

@@ -3,9 +3,7 @@ import ./archive { item_at }
 import ./code_pages
 import ./hangul { Alphabet, Joining }
 import ./readings { Charset }
-import ./samples { cp949, in_cp949 }
-
-const words = vocabulary.built_in()
+import ./samples { cp949, in_cp949, utf8, words }
 
 // Surveys these paths, and says what became of the first.
 fn outcome(paths: [List<u8>]) -> Text {
@@ -16,8 +14,6 @@ fn describe(entry: Entry) -> Text {
   texts = entry.verdict.best().map(i => entry.study.readings[i].text)
   "{entry.verdict.confidence()} {texts.join(" ")}"
 }
-
-fn utf8(text: Str) -> List<u8> { copy text.bytes }
 
 test "each kind of garbling is clear in an ordinary name" {
   name = each(
