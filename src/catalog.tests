@@ -1,5 +1,5 @@
-import unicode
 import ./archive { Item, item_at }
+import ./garbling { on_mac }
 import ./samples { cp949, in_cp949, utf8, words }
 
 fn catalog_of(items: [Item]) -> Text {
@@ -8,7 +8,7 @@ fn catalog_of(items: [Item]) -> Text {
 }
 
 test "files that read the same stay apart, each with its own bytes" {
-  names = [utf8("회의"), in_cp949("회의"), utf8(unicode.nfd("회의")), utf8("예산")]
+  names = [utf8("회의"), in_cp949("회의"), on_mac("회의"), utf8("예산")]
   expect catalog_of(names.map(name => item_at(name))).lines() == [
     `clear       utf-8                   예산`,
     `clear       legacy                  회의`,

@@ -2,6 +2,7 @@ import system { FileKind }
 import unicode
 import ./archive { Item, item_at }
 import ./code_pages
+import ./garbling { History, Route, on_mac, on_web }
 import ./readings { Reading }
 import ./samples { cp949, in_cp949, utf8, words }
 
@@ -15,7 +16,7 @@ test "a clear or likely name gets a line, unless its bytes are its reading alrea
   items = [
     item_at("index.html"),
     item_at("회의"),
-    item_at(unicode.nfd("café")),
+    item_at(on_mac("café")),
     item_at(in_cp949("학생회"), :folder),
     item_at(in_cp949("학생회/책")),
     item_at(in_cp949("학생회/예산")),
@@ -73,7 +74,7 @@ test "a number goes before the last dot, or at the end" {
 }
 
 test "a Mac's name takes its composed form from its siblings, but not from itself" {
-  split = item_at(unicode.nfd("예산"))
+  split = item_at(on_mac("예산"))
   expect new_names_of([split]) == ["예산"]
   expect new_names_of([split, item_at("예산")]) == ["예산 (2)"]
   expect new_names_of([split, item_at(in_cp949("예산"))]) == ["예산 (2)", "예산"]
@@ -99,7 +100,7 @@ test "a name that's held back keeps its label, and takes no name or number" {
 
 test "an unfit name takes no number from the next" {
   name = "x".repeat(249) + "예산"
-  items = [item_at(name), item_at(in_cp949(name)), item_at(unicode.nfd(name))]
+  items = [item_at(name), item_at(in_cp949(name)), item_at(on_mac(name))]
   expect new_names_of(items) == ["{name} (2)", "{name} (2)"]
 }
 
@@ -113,34 +114,25 @@ table Wording | text: Str {
   two_after   | "회의록.a (2)"
 }
 
-type Spelling = utf8 | legacy | split | garbled | garbled_utf8 | web | web_utf8
-data Drawn { wording: Wording, spelling: Spelling, is_folder: Bool, is_below: Bool }
+// A name that was cut has no reading, and so wants no new name.
+type Uncut = History where it is not :cut
+data Drawn { wording: Wording, history: Uncut, is_folder: Bool, is_below: Bool }
 
 fn Drawn.item(self) -> Item {
-  text = @wording.text
-  name = match @spelling {
-    :utf8 => utf8(text)
-    :legacy => in_cp949(text)
-    :split => utf8(unicode.nfd(text))
-    :garbled => utf8(code_pages.latin_1.decode(in_cp949(text)) else panic("any byte will do"))
-    :garbled_utf8 => utf8(code_pages.latin_1.decode(text) else panic("any byte will do"))
-    :web => utf8(in_cp949(text).percent_encode())
-    :web_utf8 => utf8(text.percent_encode())
-  }
-
   Item {
     folder: utf8(if @is_below { "a" } else { "" }),
-    name,
+    name: @history.name_for(@wording.text),
     kind: if @is_folder { :folder } else { :file },
   }
 }
 
-// The ticket's rule, with a search of all the names for each one that's tried.
+// README.md's rule for a NEW that's taken, with a search of all the names for each one that's
+// tried. Free names are given out first, and then the rest get their numbers.
 fn model_names(files: [Drawn]) -> List<Text> {
   var given = List.filled<Text?>(files.size, none)
   for last_number in [1, 999] {
     for i, file in files {
-      if file.spelling is :utf8 { continue }
+      if file.history is :utf8 { continue }
       for number in 1..=last_number {
         if given[i] is not none { break }
         mark = if number == 1 { "" } else { " ({number})" }
@@ -154,7 +146,7 @@ fn model_names(files: [Drawn]) -> List<Text> {
         var is_taken = false
         for j, sibling in files {
           if j == i or sibling.is_below != file.is_below { continue }
-          has_it = sibling.spelling is :utf8 | :split and sibling.wording.text == name
+          has_it = sibling.history is :utf8 | :split and sibling.wording.text == name
           if has_it or given[j] == name { is_taken = true }
         }
 
@@ -270,36 +262,27 @@ fn expect_held_back_by_rule(names: [List<u8>]) {
   }
 }
 
-type Route = direct | latin_1 | cp437 | mac
-
-fn Route.name_for(self, pieces: [Piece], is_from_web: Bool) -> List<u8> {
-  bytes = pieces.flat_map(piece => piece.bytes())
-  name = match self {
-    :direct => bytes
-    :latin_1 => utf8(Text.from_latin1(bytes))
-    :cp437 => utf8(code_pages.cp437.decode(bytes) else panic("any byte will do"))
-    :mac => utf8(unicode.nfd(Text.from_latin1(bytes)))
-  }
-
-  if is_from_web { utf8(name.percent_encode()) } else { name }
+fn name_of(pieces: [Piece], route: Route, is_from_web: Bool) -> List<u8> {
+  name = route.garble(pieces.flat_map(piece => piece.bytes()))
+  if is_from_web { on_web(name) } else { name }
 }
 
 test "just the names with a long piece of UTF-8 are held back, by whatever route" (
   files: List<(List<Piece>, Route, Bool)>,
 ) {
   expect_held_back_by_rule(
-    files.map(((pieces, route, is_from_web)) => route.name_for(pieces, is_from_web))
+    files.map(((pieces, route, is_from_web)) => name_of(pieces, route, is_from_web))
   )
 }
 
 test "that holds for any three pieces, alone or beside a name that may make them likely" {
   route = each(Route.all)
   is_from_web = each(false, true)
-  sibling = route.name_for([:invalid], is_from_web)
+  sibling = name_of([:invalid], route, is_from_web)
   for first in Piece.all {
     for second in Piece.all {
       for third in Piece.all {
-        name = route.name_for([first, second, third], is_from_web)
+        name = name_of([first, second, third], route, is_from_web)
         expect_held_back_by_rule([name])
         expect_held_back_by_rule([name, sibling])
       }

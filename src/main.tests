@@ -1,6 +1,5 @@
 // The setup for the tests in end_to_end/, which run the real main on a simulated machine.
 import io
-import unicode
 import server/scenarios { CommandResult, run_command, write_file }
 import ./samples { table_file }
 
@@ -13,8 +12,6 @@ pub fn with_archive(paths: [[u8]], scene: fn()) {
     scene()
   })
 }
-
-pub fn on_mac(path: Str) -> List<u8> { unicode.nfd(path).into_bytes() }
 
 pub fn text_of(lines: [Text]) -> Text { lines.map(line => "{line}\n").join("") }
 

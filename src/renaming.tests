@@ -139,7 +139,8 @@ test "whatever a plan says, every file stays in its folder" (
   }
 }
 
-// The ticket's rules, for a plan whose every OLD is one of these files or a folder above one.
+// README.md's outcomes of a line, for a plan whose every OLD is one of these files or a folder
+// above one.
 data Model { files: List<Names>, lines: List<Line> }
 
 fn Model.has_both_names(self, line: Line) -> Bool {

@@ -1,3 +1,5 @@
+import ./garbling { western_pages }
+
 fn rate_text(text: Str) -> Rating {
   rate(Reading { text, encoding: :utf8 }, vocabulary.built_in())
 }
@@ -68,11 +70,10 @@ test "any word that's copied from a name is familiar in that name" (pieces: List
 }
 
 test "any three Western characters in a row are gibberish, and no others are" {
-  western = [code_pages.latin_1, code_pages.windows_1252, code_pages.cp437]
   words = vocabulary.built_in()
   for code in 0x20..0x2700 {
     char = Char.of(u32(code)) else panic("these are below the surrogates")
-    is_western = code >= 0x80 and western.any(page => page.encode("{char}") is not none)
+    is_western = code >= 0x80 and western_pages.any(page => page.encode("{char}") is not none)
 
     // The word keeps odd characters below half.
     reading = Reading { text: "회의록 éé{char}", encoding: :utf8 }

@@ -1,6 +1,5 @@
-import unicode
 import ./archive { item_at }
-import ./code_pages
+import ./garbling { History, Route, misread, on_mac, on_web, western_pages }
 import ./hangul { Alphabet, Joining }
 import ./readings { Charset }
 import ./samples { cp949, in_cp949, utf8, words }
@@ -19,16 +18,16 @@ test "each kind of garbling is clear in an ordinary name" {
   name = each(
     utf8("회의록.hwp"),
     in_cp949("회의록.hwp"),
-    utf8(unicode.nfd("회의록.hwp")),
+    on_mac("회의록.hwp"),
     utf8("ㅎㅚㅇㅢㄹㅗㄱ.hwp"),
-    utf8(Text.from_latin1(in_cp949("회의록.hwp"))),
-    utf8(Text.from_latin1("회의록.hwp")),
+    Route.latin_1.garble(in_cp949("회의록.hwp")),
+    Route.latin_1.garble("회의록.hwp"),
   )
   expect outcome([name]) == "clear 회의록.hwp"
 }
 
 test "a name in keyboard letters is joined after a Mac has split the rest of it" {
-  expect outcome([utf8(unicode.nfd("ㅎㅏㄱㅅㅐㅇ 회의록.hwp"))]) == "clear 학생 회의록.hwp"
+  expect outcome([on_mac("ㅎㅏㄱㅅㅐㅇ 회의록.hwp")]) == "clear 학생 회의록.hwp"
 }
 
 test "a face is joined like other keyboard letters, and one ㅠㅠ keeps a whole name unjoined" {
@@ -118,28 +117,8 @@ test "the order of the files doesn't matter, and a clear name reads as it does a
   }
 }
 
-// How a file may have come to be named, before any escapes.
-type Fate = utf8 | legacy | split | garbled | garbled_on_mac | cut
-
-fn Fate.name_for(self, text: Str) -> List<u8> {
-  match self {
-    :utf8 => utf8(text)
-    :legacy => in_cp949(text)
-    :split => utf8(unicode.nfd(text))
-    :garbled => utf8(Text.from_latin1(in_cp949(text)))
-    :garbled_on_mac => utf8(unicode.nfd(Text.from_latin1(in_cp949(text))))
-    :cut => concat([in_cp949(text), [0xc0]])
-  }
-}
-
-fn on_web(name: [u8], is_small: Bool) -> Text {
-  name
-    .map(byte => {
-      written = [byte].percent_encode()
-      if is_small and written.starts_with("%") { written.lower_ascii() } else { written }
-    })
-    .join("")
-}
+// A web name is never escaped again, since it would then be decoded only once.
+type BeforeWeb = History where it is not :web | :web_utf8
 
 table Wording | text: Str {
   budget      | "예산 1+1"
@@ -150,10 +129,10 @@ table Wording | text: Str {
 }
 
 test "a web name fares as its decoded bytes would, and so do its siblings" (
-  files: List<(Wording, Fate, Bool)>,
+  files: List<(Wording, BeforeWeb, Bool)>,
   is_small: Bool,
 ) {
-  bare = files.map(((wording, fate, _)) => item_at(fate.name_for(wording.text)))
+  bare = files.map(((wording, history, _)) => item_at(history.name_for(wording.text)))
   saved = List.filled_by(files.size, i => {
     if files[i].2 { item_at(on_web(bare[i].name, is_small)) } else { bare[i] }
   })
@@ -187,7 +166,7 @@ test "no garbled syllables are clear or likely as gibberish, or evidence for a s
   meant = Text.from_chars([first, second].map(number => syllables[number % syllables.size]))
   encoded = if is_legacy { in_cp949(meant) } else { utf8(meant) }
   for page in western_pages {
-    garbled = page.decode(encoded) else panic("every byte has a character")
+    garbled = misread(encoded, page)
 
     // Of the everyday symbols, just these are in a Western character set.
     if garbled.chars.all(char => "°±²³µ×·…‘’“”–—■".contains("{char}")) { continue }
@@ -202,7 +181,7 @@ test "no garbled syllables are clear or likely as gibberish, or evidence for a s
 }
 
 // All that's known of a name's readings that were mistaken for a Western character set.
-fn western_readings(name: Str) -> List<(Text, Joining?, Charset, Charset?, Rating)> {
+fn western_readings(name: [u8]) -> List<(Text, Joining?, Charset, Charset?, Rating)> {
   study = study_alone(name, cp949, words)
   known = List.filled_by(study.readings.size, i => {
     reading = study.readings[i]
@@ -212,13 +191,10 @@ fn western_readings(name: Str) -> List<(Text, Joining?, Charset, Charset?, Ratin
   known.filter(((_, _, _, mistake, _)) => mistake is some(:latin_1 | :windows_1252 | :cp437))
 }
 
-const western_pages = [code_pages.latin_1, code_pages.windows_1252, code_pages.cp437]
-
-// This doesn't garble by Reading.restore, which only knows the steps that the program undoes.
 fn expect_mac_hides_nothing(meant: Str, encoded: [u8]) {
   for page in western_pages {
-    garbled = page.decode(encoded) else panic("every byte has a character")
-    from_mac = unicode.nfd(garbled)
+    garbled = misread(encoded, page)
+    from_mac = on_mac(garbled)
     expect readings_of(from_mac, cp949).any(reading => reading.text == meant)
     expect western_readings(from_mac) == western_readings(garbled)
 

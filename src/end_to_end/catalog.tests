@@ -1,6 +1,7 @@
 // What the catalog says of each kind of name.
 import server/scenarios { run_command, write_file }
-import ../main { expect_catalog, expect_output, on_mac, with_archive }
+import ../garbling { on_mac }
+import ../main { expect_catalog, expect_output, with_archive }
 import ../samples { in_cp949 }
 
 test "names are read from their raw bytes, with help from their siblings" with scenarios {

@@ -1,6 +1,7 @@
 // What --plan prints.
 import server/scenarios
-import ../main { expect_output, on_mac, paths_on_disk, with_archive }
+import ../garbling { on_mac }
+import ../main { expect_output, paths_on_disk, with_archive }
 
 pub const garbled_club: List<[u8]> = [
   "2004 ÇÐ»ýÈ¸/¿¹»ê¾È.xls",
