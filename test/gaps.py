@@ -4,7 +4,8 @@
 import ctypes
 import os
 import subprocess
-import sys
+
+from helpers import PROGRAM, skip, write_table
 
 PR_CAPBSET_DROP = 24
 CAP_DAC_OVERRIDE = 1
@@ -22,7 +23,7 @@ def modes_bind_children():
 
 
 def expect(top, code, catalog, messages):
-    command = [os.environ["PROGRAM"], "--table", "table.txt", top]
+    command = [PROGRAM, "--table", "table.txt", top]
     run = subprocess.run(command, capture_output=True, encoding="utf-8")
     assert run.returncode == code, run
     assert run.stdout.splitlines() == catalog, run
@@ -48,8 +49,7 @@ def check():
     expect("club/searchable", 2, [], ['"club/searchable": access is denied'])
 
 
-with open("table.txt", "w") as table:
-    table.write("0xC8B8 0xD68C\n")
+write_table()
 
 for folder, mode in MODES.items():
     os.makedirs(b"club/" + folder + b"/sub")
@@ -58,9 +58,7 @@ for folder, mode in MODES.items():
 
 try:
     if not modes_bind_children():
-        with open(os.environ["SKIP_FILE"], "w") as reason:
-            reason.write("this machine lets the script list a folder whatever its mode\n")
-        sys.exit(0)
+        skip("this machine lets the script list a folder whatever its mode")
     check()
 finally:
     for folder in MODES:

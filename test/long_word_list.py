@@ -3,8 +3,8 @@
 
 import os
 import random
-import resource
-import subprocess
+
+from helpers import cpu_seconds, write_table
 
 WORDS = 200_000
 NAMES = 10_000
@@ -12,12 +12,8 @@ NAMES = 10_000
 SYLLABLES = [chr(code_point) for code_point in range(ord("가"), ord("힣") + 1)]
 
 
-def cpu_seconds(words, archive):
-    command = [os.environ["PROGRAM"], "--table", "table.txt", "--words", words, archive]
-    before = resource.getrusage(resource.RUSAGE_CHILDREN)
-    subprocess.run(command, stdout=subprocess.DEVNULL, check=True)
-    after = resource.getrusage(resource.RUSAGE_CHILDREN)
-    return after.ru_utime + after.ru_stime - before.ru_utime - before.ru_stime
+def survey_seconds(words, archive):
+    return cpu_seconds("--table", "table.txt", "--words", words, archive)
 
 
 def check(kind, draw_word):
@@ -30,8 +26,8 @@ def check(kind, draw_word):
         open(f"{kind}/{rng.choice(words)} {draw_word()} {number}.hwp", "w").close()
 
     # This compares the program with itself, so it holds on a slow or busy machine too.
-    apart = cpu_seconds(f"{kind}.txt", "empty") + cpu_seconds("nothing.txt", kind)
-    together = cpu_seconds(f"{kind}.txt", kind)
+    apart = survey_seconds(f"{kind}.txt", "empty") + survey_seconds("nothing.txt", kind)
+    together = survey_seconds(f"{kind}.txt", kind)
     assert together < 3 * apart + 0.2, f"{kind}: {together:.2f} s together, {apart:.2f} s apart"
 
 
@@ -39,8 +35,7 @@ def syllables(count):
     return "".join(rng.choices(SYLLABLES, k=count))
 
 
-with open("table.txt", "w") as table:
-    table.write("0xC8B8 0xD68C\n")
+write_table()
 open("nothing.txt", "w").close()
 os.mkdir("empty")
 rng = random.Random(949)

@@ -5,10 +5,11 @@ import os
 import re
 import signal
 import subprocess
-import sys
 import time
 
-COMMAND = [os.environ["PROGRAM"], "--table", "table.txt", "club"]
+from helpers import PROGRAM, skip, write_table
+
+COMMAND = [PROGRAM, "--table", "table.txt", "club"]
 ROWS = 101_003
 TRIES = 20
 
@@ -59,17 +60,14 @@ def survey_with_moves(places):
 def expect_reported(places, folder):
     result = next(filter(None, (survey_with_moves(places) for _ in range(TRIES))), None)
     if result is None:
-        with open(os.environ["SKIP_FILE"], "w") as reason:
-            reason.write("this machine is too busy to stop a survey in each of its listings\n")
-        sys.exit(0)
+        skip("this machine is too busy to stop a survey in each of its listings")
 
     code, rows, messages = result
     assert code == 1, (places, code, len(rows))
     assert f"namesurvey: couldn't list all of $'{folder}': " in messages, (places, messages)
 
 
-with open("table.txt", "w") as table:
-    table.write("0xC8B8 0xD68C\n")
+write_table()
 
 for folder in range(1000):
     os.makedirs(f"club/a/{folder:03}")

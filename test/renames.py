@@ -2,14 +2,12 @@
 """Plans, applies and undoes renames on a real file system."""
 
 import os
-import resource
 import signal
 import subprocess
 import time
 import unicodedata
 
-PROGRAM = os.environ["PROGRAM"]
-WORDS = ["회의록", "예산안", "학생회"]
+from helpers import PROGRAM, cpu_seconds, write_table
 
 
 def run(*arguments):
@@ -137,13 +135,6 @@ def check_100_000_lines():
     assert places("large") == before
 
 
-def cpu_seconds(*arguments):
-    before = resource.getrusage(resource.RUSAGE_CHILDREN)
-    assert run(*arguments).returncode == 0
-    after = resource.getrusage(resource.RUSAGE_CHILDREN)
-    return after.ru_utime + after.ru_stime - before.ru_utime - before.ru_stime
-
-
 def check_many_twins():
     """Each of 13 syllables is split or whole, so that 8,192 names read the same."""
     os.mkdir("twins")
@@ -161,9 +152,7 @@ def check_many_twins():
     assert set(os.listdir("twins")) == {whole} | {f"{whole} ({n})" for n in range(2, 8193)}
 
 
-with open("table.txt", "w") as table:
-    for syllable in "".join(WORDS):
-        table.write(f"0x{syllable.encode('cp949').hex()} 0x{ord(syllable):x}\n")
+write_table("회의록예산안학생회")
 
 check_links_and_pipes()
 check_every_byte()

@@ -14,6 +14,8 @@ import sys
 import unicodedata
 import urllib.parse
 
+from helpers import PROGRAM
+
 FOLDERS = int(os.environ.get("FOLDERS", 1008))
 FILES_IN_FOLDER = 100
 MISTAKEN_FOR_LEGACY = 2000
@@ -193,7 +195,7 @@ with open("cp949.txt", "w") as table:
     subprocess.run([sys.executable, f"{project}/demo/make_table.py"], stdout=table, check=True)
 
 meant = make_archive(random.Random(949))
-output = subprocess.check_output([os.environ["PROGRAM"], "--table", "cp949.txt", "--json", "club"])
+output = subprocess.check_output([PROGRAM, "--table", "cp949.txt", "--json", "club"])
 entries = [json.loads(line) for line in output.splitlines()]
 paths = [urllib.parse.unquote_to_bytes(entry["raw_path"]) for entry in entries]
 assert sorted(paths) == sorted(meant), "every file has exactly one entry"
