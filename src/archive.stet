@@ -2,16 +2,9 @@
 import file_details
 import file_trees
 import io
-import system { FileKind, FileTime, FsError }
+import system { FileTime, FsError }
 import unix { Metadata }
-
-// A file, folder, link or anything else that has a name. `folder` is the path from the top of the
-// archive to the folder that holds it, and is empty at the top.
-pub data Item { folder: List<u8>, name: List<u8>, kind: FileKind = :file }
-
-pub fn Item.path(self) -> List<u8> {
-  if @folder.is_empty() { @name } else { concat([@folder, "/", @name]) }
-}
+import ./items { Item, item_at }
 
 // A place whose contents may be missing from a listing, wholly or in part. The top's path is empty.
 pub data Gap { path: List<u8>, reason: FsError }
@@ -100,16 +93,6 @@ fn walk(top: io.Folder) -> Walk {
 
 fn times_of(metadata: Metadata) -> Times {
   Times { modified: metadata.modified, changed: metadata.changed }
-}
-
-pub fn item_at(path: [u8], kind: FileKind = :file) -> Item {
-  (folder, some(name)) = path.cut_last('/') else return Item { folder: [], name: path, kind }
-  Item { folder, name, kind }
-}
-
-test "an item keeps its path" {
-  path = each("a", "a/b", "a/b/c")
-  expect item_at(path).path() == path.bytes
 }
 
 test "a name that only the later walk found is a gap, and a missed folder is just one" {

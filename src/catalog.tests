@@ -1,5 +1,5 @@
-import ./archive { Item, item_at }
 import ./garbling { on_mac }
+import ./items { Item, item_at }
 import ./samples { cp949, in_cp949, utf8, words }
 
 fn catalog_of(items: [Item]) -> Text {

@@ -1,8 +1,8 @@
 // Drafts a plan of renames from a survey, for a person to correct.
 import unicode
-import ./archive { Item }
 import ./catalog { Row }
 import ./escaping { escape_bytes, escape_text, is_one_line }
+import ./items { Item }
 import ./mapping { Mapping }
 import ./plans { is_fit }
 import ./readings { Reading }

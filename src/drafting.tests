@@ -1,8 +1,8 @@
 import system { FileKind }
 import unicode
-import ./archive { Item, item_at }
 import ./code_pages
 import ./garbling { History, Route, on_mac, on_web }
+import ./items { Item, item_at }
 import ./readings { Reading }
 import ./samples { cp949, in_cp949, utf8, words }
 

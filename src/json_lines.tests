@@ -1,4 +1,4 @@
-import ./archive { Item }
+import ./items { Item }
 import ./samples { cp949, words }
 
 fn line_for(name: [u8]) -> Text {

@@ -1,6 +1,6 @@
 // Reads a plan of renames, and refuses one that isn't safe to carry out and to undo.
-import ./archive { Item, item_at }
 import ./escaping { unescape_bytes, unescape_text }
+import ./items { Item, item_at }
 
 const max_name_bytes = 255
 

@@ -2,7 +2,7 @@
 // left.
 import io
 import system { FsError, decode_file_name, raw_name_bytes }
-import ./archive { Item, item_at }
+import ./items { Item, item_at }
 import ./plans { Direction, Plan, Rename }
 
 pub type Outcome = renamed | already_done | failed(Obstacle)

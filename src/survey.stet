@@ -1,6 +1,6 @@
 // Reads every name of an archive: first each by itself, and then beside its siblings.
 import ./accents
-import ./archive { Item }
+import ./items { Item }
 import ./mapping { Mapping }
 import ./neighbors { Evidence, support_from }
 import ./readings { Reading, is_same_but_for_web, readings_of }

@@ -1,6 +1,6 @@
-import ./archive { item_at }
 import ./garbling { History, Route, misread, on_mac, on_web, western_pages }
 import ./hangul { Alphabet, Joining }
+import ./items { item_at }
 import ./readings { Charset }
 import ./samples { cp949, in_cp949, utf8, words }
 
