@@ -113,6 +113,20 @@ fn move_after(count: Int, from: Str, to: Str) {
   if done is none { move_between_ticks(from, to) }
 }
 
+test "a missed name and its folder are both reported as changed" with scenarios {
+  with_archive(["a/1", "m/2", "z/3"], () => {
+    // The first walk has left a/ by then, and the second hasn't reached it.
+    halfway = (operations_of("-t cp949 nowhere") + operations_of("-t cp949 club")) / 2
+    process = start_command("-t cp949 club")
+    move_after(halfway, "club/a/1", "club/a/new")
+    expect process.wait_for_exit(1m) == 1
+    expect process.stderr().lines() == [
+      "namesurvey: couldn't list all of $'a/new': it has changed since it was read",
+      "namesurvey: couldn't list all of $'a': it has changed since it was read",
+    ]
+  })
+}
+
 // Surveys the archive once for each pair of moments at which two moves can be made: from the first
 // of `places` to the second, and from there to the third. Each move carries the file named 2.
 fn expect_no_silent_loss(places: (Str, Str, Str)) {
