@@ -18,10 +18,6 @@ pub const cp437 = Mapping.of_upper_half(
   ].join("").char_list()
 )
 
-// The characters beyond ASCII that any of the three has.
-pub const western_chars =
-  Set.of([latin_1, windows_1252, cp437].flat_map(page => page.chars_beyond_ascii()))
-
 fn latin_1_from(first: u8) -> List<Char> {
   List.filled_by(0x100 - Int(first), i => Char(u8(first + i)))
 }

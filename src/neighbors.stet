@@ -1,23 +1,23 @@
 // What the clear names in a folder say about the doubtful ones beside them.
 import unicode
-import ./readings { Charset, Reading }
+import ./charsets { Charset }
+import ./readings { Reading }
 import ./verdicts { Support }
 
 const encoding_points = 7
 const shared_word_points = 3
 
-// Names that were made alike. The Western character sets all count as Latin-1, since most names
-// can't tell them apart. Splitting, of syllables or of accents, and web escapes are left out, since
-// they say nothing of the encoding.
-data Origin { encoding: Charset, mistaken_for: Charset? }
+// Names that were made alike. Splitting, of syllables or of accents, and web escapes are left out,
+// since they say nothing of the encoding.
+data Origin { encoding: Charset, mistake: Mistake? }
+
+// The Western character sets are one kind of mistake, since most names can't tell them apart.
+type Mistake = western | other(Charset)
 
 fn origin_of(reading: Reading) -> Origin {
-  mistaken_for: Charset? = match reading.mistaken_for {
-    some(:windows_1252 | :cp437) => :latin_1
-    else => reading.mistaken_for
-  }
-
-  Origin { encoding: reading.encoding, mistaken_for }
+  charset = reading.mistaken_for else return Origin { encoding: reading.encoding, mistake: none }
+  mistake: Mistake = if charset.is_western() { :western } else { :other(charset) }
+  Origin { encoding: reading.encoding, mistake }
 }
 
 // The support that a reading is due from these clear readings: up to 6 points for the share of them

@@ -1,45 +1,15 @@
 // Finds every way to read a name's bytes that can be undone exactly.
 import unicode
-import ./code_pages
+import ./charsets { Charset, western_charsets }
 import ./hangul { Alphabet, Joining }
 import ./mapping { Mapping }
 import ./web_names { Spelling, is_web_name }
-
-pub table Charset | label: Str {
-  utf8            | "utf-8"
-  legacy          | "legacy"
-  latin_1         | "latin-1"
-  windows_1252    | "windows-1252"
-  cp437           | "cp437"
-}
 
 // The character sets that Korean can be written in.
 const encodings: List<Charset> = [:utf8, :legacy]
 
 // Those that it gets mistaken for, simplest first. The Western ones turn it into accented letters.
-const western_charsets: List<Charset> = [:latin_1, :windows_1252, :cp437]
 const mistakes: List<Charset> = [Charset.legacy] + western_charsets
-
-// `legacy` is the user's table for the old encoding.
-fn Charset.decode(self, bytes: [u8], legacy: Mapping) -> Text? {
-  match self {
-    :utf8 => try bytes.utf8()
-    :legacy => legacy.decode(bytes)
-    :latin_1 => code_pages.latin_1.decode(bytes)
-    :windows_1252 => code_pages.windows_1252.decode(bytes)
-    :cp437 => code_pages.cp437.decode(bytes)
-  }
-}
-
-fn Charset.encode(self, text: Str, legacy: Mapping) -> List<u8>? {
-  match self {
-    :utf8 => copy text.bytes
-    :legacy => legacy.encode(text)
-    :latin_1 => code_pages.latin_1.encode(text)
-    :windows_1252 => code_pages.windows_1252.encode(text)
-    :cp437 => code_pages.cp437.encode(text)
-  }
-}
 
 // What a name may say, and how it came to have its bytes.
 pub data Reading {

@@ -2,7 +2,7 @@
 // Korean filename, roughly in bits, and so does each conversion that the reading supposes.
 import unicode
 import ./accents
-import ./code_pages { western_chars }
+import ./charsets { western_chars }
 import ./hangul
 import ./readings { Reading }
 import ./vocabulary { Vocabulary }

@@ -1,7 +1,7 @@
+import ./charsets { Charset }
 import ./garbling { History, Route, misread, on_mac, on_web, western_pages }
 import ./hangul { Alphabet, Joining }
 import ./items { item_at }
-import ./readings { Charset }
 import ./samples { cp949, in_cp949, utf8, words }
 
 // Surveys these paths, and says what became of the first.
