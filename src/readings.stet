@@ -1,5 +1,6 @@
 // Finds every way to read a name's bytes that can be undone exactly.
 import unicode
+import ./accents
 import ./charsets { Charset, western_charsets }
 import ./hangul { Alphabet, Joining }
 import ./mapping { Mapping }
@@ -98,7 +99,7 @@ fn propose(name: [u8], legacy: Mapping) -> List<Reading> {
 // The readings that a garbled name had before a Mac split its accents.
 fn before_mac(name: Str, legacy: Mapping) -> List<Reading> {
   // Most names have no split accent, and needn't be normalized.
-  if not name.chars.any(char => char is '\u{300}'..='\u{36f}') { return [] }
+  if not name.chars.any(char => accents.is_diacritic(char)) { return [] }
 
   decoded = second_decodings(unicode.nfc(name), western_charsets, legacy)
   and_joined(decoded).map(reading => Reading { ..reading, accents_split: true })

@@ -130,8 +130,9 @@ fn kind_of(chars: [Char], at: Int, vocabulary: Vocabulary) -> Kind {
     return :ordinary
   }
 
+  // A diacritic is here only if it couldn't be joined to its letter.
   is_in_latin_word = is_small_letter(before) or is_small_letter(after)
-  if is_accent(char) {
+  if is_accented_letter(char) or accents.is_diacritic(char) {
     return if is_in_latin_word { :accent_in_word } else { :ordinary }
   }
 
@@ -150,10 +151,8 @@ fn kind_of(chars: [Char], at: Int, vocabulary: Vocabulary) -> Kind {
   }
 }
 
-// A Western European accented letter, or an accent that couldn't be joined to its letter.
-fn is_accent(char: Char) -> Bool {
-  char is 'À'..='ÿ' | '\u{300}'..='\u{36f}' and char is not '×' | '÷'
-}
+// One of Latin-1's letters beyond ASCII. Their range has two signs in it too.
+fn is_accented_letter(char: Char) -> Bool { char is 'À'..='ÿ' and char is not '×' | '÷' }
 
 fn is_beyond_ascii(char: Char?) -> Bool { char is some(present) and Int(present) >= 0x80 }
 

@@ -39,7 +39,7 @@ fn Vocabulary.add(edit self, word: Str) {
   @sizes.get_or_insert(chars[0], []).push_unique(chars.size)
 
   // A split accent says nothing without its letter.
-  @chars.extend(word.char_list().filter(char => char is not '\u{300}'..='\u{36f}'))
+  @chars.extend(word.char_list().filter(char => not accents.is_diacritic(char)))
 }
 
 pub fn Vocabulary.has_char(self, char: Char) -> Bool { @chars.has(char) }
