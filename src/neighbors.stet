@@ -4,7 +4,7 @@ import ./charsets { Charset }
 import ./readings { Reading }
 import ./verdicts { Support }
 
-const encoding_points = 7
+const max_encoding_points = 6
 const shared_word_points = 3
 
 // Names that were made alike. Splitting, of syllables or of accents, and web escapes are left out,
@@ -94,11 +94,12 @@ pub fn Evidence.add(edit self, clear: Reading) {
 pub fn Evidence.support_for(self, reading: Reading) -> Support {
   claim result == support_from(@witnesses, reading)
 
-  // The extra voter keeps a single neighbor from counting as much as a whole folder of them.
+  // The extra voter keeps a single neighbor from counting as much as a whole folder of them. It
+  // also keeps the share below 1, so rounding down takes off the extra point.
   voters = @votes.values().sum() + 1
-  share = encoding_points * (@votes.get(origin_of(reading)) else 0) / voters
+  points = (max_encoding_points + 1) * (@votes.get(origin_of(reading)) else 0) / voters
   shares_word = words_in(reading.text).any(word => @words.has(word))
-  share + if shares_word { shared_word_points } else { 0 }
+  points + if shares_word { shared_word_points } else { 0 }
 }
 
 // Returns the runs of characters that aren't ASCII.
