@@ -1,6 +1,6 @@
 // Puts a survey's entries in order under readable paths, and writes them for a person.
 import unicode
-import ./escaping { escape_bytes, escape_text, has_no_controls, is_one_line }
+import ./escaping { escape_bytes, escape_text, has_no_controls, is_one_line, quote_path }
 import ./readings { Reading }
 import ./survey { Entry }
 import ./verdicts { picks }
@@ -155,7 +155,7 @@ pub fn format_row(row: Row, entry: Entry) -> Text {
   }
 
   if row.has_twin or not is_clear {
-    lines.add(format_line("  bytes", "", "$'{escape_bytes(entry.item.path())}'"))
+    lines.add(format_line("  bytes", "", quote_path(entry.item.path())))
   }
 
   lines

@@ -1,7 +1,7 @@
 // Drafts a plan of renames from a survey, for a person to correct.
 import unicode
 import ./catalog { Row }
-import ./escaping { escape_bytes, escape_text, is_one_line }
+import ./escaping { escape_text, is_one_line, quote_path }
 import ./items { Item }
 import ./mapping { Mapping }
 import ./plans { is_fit }
@@ -229,5 +229,5 @@ pub fn format_line(line: Line, entries: [Entry]) -> Text {
 
   label = if line.kind is :rename { "" } else { "# {line.kind.name} " }
   arrow = if line.new_name is some(name) { " -> {escape_text(name)}" } else { "" }
-  "{label}$'{escape_bytes(entries[line.entry].item.path())}'{arrow}\n"
+  "{label}{quote_path(entries[line.entry].item.path())}{arrow}\n"
 }

@@ -1,6 +1,7 @@
 import system { FileKind }
 import unicode
 import ./code_pages
+import ./escaping { escape_bytes }
 import ./garbling { History, Route, on_mac, on_web }
 import ./items { Item, item_at }
 import ./readings { Reading }

@@ -11,7 +11,7 @@ pub spec fn is_one_line(text: [u8]) -> Bool {
 }
 
 // Writes each byte that isn't printable ASCII as \xNN, and so too the backslash and the single
-// quote. Between $' and ', a shell turns the result back into the same bytes.
+// quote.
 pub fn escape_bytes(bytes: [u8]) -> Text {
   // Nothing in a name can close the shell's quotes.
   claim every byte in result.bytes { byte is ' '..='~' and byte != '\'' }
@@ -27,6 +27,9 @@ pub fn escape_bytes(bytes: [u8]) -> Text {
 
   escaped
 }
+
+// Writes a path as $'…', which a shell turns back into the same bytes.
+pub fn quote_path(path: [u8]) -> Text { "$'{escape_bytes(path)}'" }
 
 fn is_plain_byte(byte: u8) -> Bool { byte is ' '..='~' and byte is not '\\' | '\'' }
 

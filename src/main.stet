@@ -5,7 +5,7 @@ import system
 import ./archive
 import ./catalog { Row }
 import ./drafting
-import ./escaping { escape_bytes }
+import ./escaping { quote_path }
 import ./json_lines
 import ./mapping { BadLine, Mapping, NoTwoByteCodes }
 import ./plans { Direction, Plan }
@@ -75,8 +75,8 @@ fn report_gaps(gaps: [archive.Gap]) -> u8 {
   claim report.calls.size == gaps.size
 
   for gap in gaps {
-    path = if gap.path.is_empty() { "." } else { escape_bytes(gap.path) }
-    _ = report(:incomplete, "couldn't list all of $'{path}': {gap.reason}")
+    path = if gap.path.is_empty() { quote_path(".") } else { quote_path(gap.path) }
+    _ = report(:incomplete, "couldn't list all of {path}: {gap.reason}")
   }
 
   if gaps.is_empty() { Exit.complete.code } else { Exit.incomplete.code }
@@ -196,8 +196,8 @@ fn report_attempts(attempts: [Attempt]) -> u8 {
 
   for attempt in attempts {
     :failed(obstacle) = attempt.outcome else continue
-    path = escape_bytes(attempt.rename.item.path())
-    _ = report(:incomplete, "couldn't rename $'{path}': {obstacle.message()}")
+    path = quote_path(attempt.rename.item.path())
+    _ = report(:incomplete, "couldn't rename {path}: {obstacle.message()}")
   }
 
   renamed = attempts.count(attempt => attempt.outcome is :renamed)
