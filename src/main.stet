@@ -65,18 +65,17 @@ table Exit    | code: u8 {
   output_lost | 3
 }
 
-fn report(exit: Exit, message: Str) -> u8 {
-  io.report(exit.code, "namesurvey: {system.unquoted_line(message)}")
-}
+fn complain(message: Str) { Log.line("namesurvey: {system.unquoted_line(message)}") }
 
+// Says where the gaps are, and returns the exit code.
 fn report_gaps(gaps: [archive.Gap]) -> u8 {
   // A catalog that has a gap never counts as a success.
   claim (result == 0) == gaps.is_empty()
-  claim report.calls.size == gaps.size
+  claim complain.calls.size == gaps.size
 
   for gap in gaps {
     path = if gap.path.is_empty() { quote_path(".") } else { quote_path(gap.path) }
-    _ = report(:incomplete, "couldn't list all of {path}: {gap.reason}")
+    complain("couldn't list all of {path}: {gap.reason}")
   }
 
   if gaps.is_empty() { Exit.complete.code } else { Exit.incomplete.code }
@@ -144,7 +143,7 @@ fn print_plan(lines: [drafting.Line], entries: [Entry]) {
 }
 
 // Surveys the archive, and prints a catalog or a plan.
-fn run(options: Options) -> u8 {
+fn run_survey(options: Options) -> u8 {
   // The survey never changes a file.
   claim never uses files except [files.read]
 
@@ -177,17 +176,20 @@ fn run(options: Options) -> u8 {
   rows = catalog.arrange(entries)
   if options.plan {
     print_plan(drafting.draft(rows, entries, legacy), entries) catch e {
-      return report(:output_lost, "the plan is incomplete: {e}")
+      complain("the plan is incomplete: {e}")
+      return Exit.output_lost.code
     }
   } else {
     print_rows(rows, entries, options.json) catch e {
-      return report(:output_lost, "the catalog is incomplete: {e}")
+      complain("the catalog is incomplete: {e}")
+      return Exit.output_lost.code
     }
   }
 
   report_gaps(listing.gaps)
 }
 
+// Says which lines failed, prints the counts, and returns the exit code.
 fn report_attempts(attempts: [Attempt]) -> u8 {
   // A run in which a line failed never counts as a success.
   claim if result == 0 {
@@ -197,30 +199,34 @@ fn report_attempts(attempts: [Attempt]) -> u8 {
   for attempt in attempts {
     :failed(obstacle) = attempt.outcome else continue
     path = quote_path(attempt.rename.item.path())
-    _ = report(:incomplete, "couldn't rename {path}: {obstacle.message()}")
+    complain("couldn't rename {path}: {obstacle.message()}")
   }
 
   renamed = attempts.count(attempt => attempt.outcome is :renamed)
   done = attempts.count(attempt => attempt.outcome is :already_done)
   failed = attempts.count(attempt => attempt.outcome is :failed(_))
   io.with_stdout(add => add("{renamed} renamed, {done} already done, {failed} failed\n")) catch e {
-    return report(:output_lost, "the counts were lost: {e}")
+    complain("the counts were lost: {e}")
+    return Exit.output_lost.code
   }
 
   if failed == 0 { Exit.complete.code } else { Exit.incomplete.code }
 }
 
-fn run_plan(file: cli.File, direction: Direction, folder: Path) -> u8 {
+// Applies or undoes the plan in `file`.
+fn run_renaming(file: cli.File, direction: Direction, folder: Path) -> u8 {
   plan = load_plan(file, direction)
   report_attempts(renaming.carry_out(plan, direction, folder))
 }
 
 fn main() -> u8 {
   // Apart from --help and the like, the command succeeds only if a run did.
-  claim if result == 0 { run returned 0 or run_plan returned 0 or cli.report called }
+  claim if result == 0 {
+    run_survey returned 0 or run_renaming returned 0 or cli.report called
+  }
 
   // Without --apply or --undo, that's a survey.
-  claim before run_plan(_, _, _) {
+  claim before run_renaming(_, _, _) {
     any cli.read<Options>(_, _, _, _, _) returned options {
       options.apply is not none or options.undo is not none
     }
@@ -228,13 +234,15 @@ fn main() -> u8 {
 
   options = cli.read<Options>("namesurvey", reject_repeats: true) catch e { return cli.report(e) }
   {
-    if options.apply is some(file) { return run_plan(file, :apply, options.archive.path()) }
-    if options.undo is some(file) { return run_plan(file, :undo, options.archive.path()) }
-    run(options)
+    if options.apply is some(file) { return run_renaming(file, :apply, options.archive.path()) }
+    if options.undo is some(file) { return run_renaming(file, :undo, options.archive.path()) }
+    run_survey(options)
   } catch e {
     match e {
-      BadInput(bad) => report(:bad_input, bad.message)
-      io.Error(unread) => report(:bad_input, "{unread}")
+      BadInput(bad) => complain(bad.message)
+      io.Error(unread) => complain("{unread}")
     }
+
+    Exit.bad_input.code
   }
 }
