@@ -10,7 +10,8 @@ None.
 3. When the best readings tie, I'm told that the name is ambiguous, and none is picked for me.
 4. Every file has its own entry, even if its name reads the same as another's, or can't be read.
 5. Without `--apply` or `--undo`, nothing changes my archive.
-6. If part of the archive couldn't be listed, I'm told, and the run doesn't count as a success.
+6. If part of the archive couldn't be listed, or is missing because it moved during the survey, I'm
+   told, and the run doesn't exit with 0. README.md gives the limits on noticing a move.
 7. No name can forge a line of the catalog or of a plan, or send commands to my terminal.
 8. A garbled name whose accents a Mac has split is still offered its true reading, within the limits
    that README.md gives.
@@ -18,33 +19,25 @@ None.
    whatever files are beside it.
 10. A reading has the same score, and looks as much like text, whether its accents are whole or split.
 11. Whatever a plan says, and wherever a run is stopped, no file is replaced, lost or moved to another
-    folder, and nothing outside FOLDER changes.
+    folder, and nothing outside FOLDER changes. If a file has both its old and its new name, neither
+    is removed.
 12. If every OLD was in my archive, undoing a plan that was wholly or partly applied gives every name
     its exact bytes back, apart from README.md's warnings about disks such as NFS and those that
     ignore case.
-13. If a file has both its old and its new name, neither is ever removed.
-14. Where its decoded bytes have readings, a web name gets the pick and the confidence that a file with
+13. Where its decoded bytes have readings, a web name gets the pick and the confidence that a file with
     those bytes would get in its place.
-15. In a folder with no web name, no escape is decoded, so none changes a reading, a score or a
-    confidence.
-16. A plan from `--plan` never has a live line for a name that README.md says is held back.
-17. If a file or folder is missing from my catalog because it moved during the survey, I'm told, and
-    the run doesn't exit with 0, within the limits that README.md gives.
+14. A plan from `--plan` never has a live line for a name that README.md says is held back.
 
 ## Other rules
 - Folders, links, pipes and hidden files are all cataloged, and each name of a hard-linked file is.
   No link is followed, except the folder on the command line. Mounted disks are entered.
-- The archive is listed twice, and the catalog is of the first listing. A name that only the second
-  has is reported as not listed, and so is a folder whose times show a change since the first began.
-  The top is written as `$'.'`. A name that has gone meanwhile may still be in the catalog.
 - Entries are sorted by readable name, in code point order, with a folder's contents after it.
 - A confidence is about the last name in a path. Each folder above has its own entry.
-- Only siblings that are clear and don't read as plain ASCII are evidence. A parent folder's name isn't.
 - Routes that lead to the same text are one reading, which is labeled with the simplest of them.
-- A name's `mac` readings follow its others. As evidence and for support, they count as they would
-  have before the Mac.
+- A name's `mac` readings follow its others. As evidence and for support, they count as those of the
+  unsplit name would.
 - A web name's escapes may stand for any byte, even a slash or a zero. The catalog writes those as
-  `\u{2f}` and `\u{00}`, and in a plan such a NEW is unfit.
+  `\u{2f}` and `\u{00}`.
 - JSON doesn't say which of a web name's bytes were escaped, or in which case. `raw_path` shows that,
   with each `%` written as `%25`.
 - Both Mac-style letters and keyboard letters (ㅎㅏㄱ) are joined, even in a name that's only partly
@@ -63,11 +56,9 @@ None.
 - Bytes below 0x80 are ASCII whatever the table says, unless they end a two-byte code.
 - A table may give a character two codes. Only the first can be reversed, so a name that uses the
   second isn't offered in the old encoding. A table that gives a code two characters is refused.
-- In a readable name, a backslash or an invisible or control character is written as `\u{N}`.
 - In a plan, a doubtful name's picked reading comes first. An ambiguous name's readings are in the
   order of its `tied` and `or` lines. These comments keep their label even if their NEW is unfit.
-- A name that's `utf-8 as legacy` is in UTF-8, and so is never held back. For a `split` name, the bytes
-  that count are those of its separate letters.
+- Whether a `split` name is held back goes by the bytes of its separate letters.
 - A file isn't its own sibling, so a Mac's name can be joined without getting a number. An unfit NEW
   is given to nobody, so it takes no name or number from a sibling. A link is numbered as a file is.
 - A plan's lines may end in CR LF, and it may begin with a byte-order mark. A line of nothing but
@@ -78,7 +69,7 @@ None.
 - A line whose old and new names are the same fails if the file isn't there.
 - A folder's contents are renamed before it is, so an OLD doesn't find a file by a name that the same
   run gives its folder. Failures are reported at the end, in the plan's order.
-- `--apply` and `--undo` ignore `--table` and `--words`. They exit with 2 if PLAN or FOLDER can't be
-  opened, and with 3 if their one line of output was lost.
+- `--apply` and `--undo` ignore `--table` and `--words`. A PLAN or FOLDER that can't be opened is bad
+  input.
 - A line that's counted as renamed or already done survives a power cut. If its folder can't be
   synced, the line counts as failed, though the name may have changed.
